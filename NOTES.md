@@ -1,0 +1,14 @@
+# Notes
+
+## Open questions about the spec
+- **Which way is best?** The spec speaks of an optimum without a direction. Here lower is better, as it is for most outside optimizers, so a penalty adds to a score. To look for the highest, negate the score first.
+- **How large can a whole number be?** Outside optimizers take 64 bits at most, so a score is refused if the sizes of its weights add up to more than 2^63 - 1. Every value of a score then fits in an Int too.
+- **What is "evident"?** Here it's a switch for which the signs and sizes of its own terms show that one setting is never worse, whatever the other switches are. Stronger tests, such as roof duality, would fix more.
+
+## Rules that must always hold
+1. A score that I build by adding, multiplying or substituting has exactly the value that I'd get by hand, for every setting. If it's too large, I'm told.
+2. Scores that agree on every setting have identical whole-number terms.
+3. A condition is 1 when it holds and 0 when it doesn't. A penalty costs nothing when its rule is kept, and at least 1 when it's broken.
+4. The effect of a flip is exactly the score after it minus the score before it.
+5. A switch is fixed only when doing so keeps at least one optimum.
+6. After reduction no term has more than two switches, and for each setting of my switches, the best setting of the helpers gives exactly my original score.
