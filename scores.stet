@@ -30,6 +30,36 @@ pub TooLarge is Shown {
 // For claims: the score's value when just these switches are on.
 pub spec fn Score.at(self, on: SpecSet<Switch>) -> Int { @polynomial.at(on) }
 
+// For claims: the sum of the sizes of the score's weights.
+pub spec fn Score.magnitude(self) -> Int { @polynomial.magnitude }
+
+pub fn Score.zero() -> Score {
+  claim every on: SpecSet<Switch> { result.at(on) == 0 }
+
+  Score { polynomial: Polynomial() }
+}
+
+pub fn Score.constant(weight: Int) -> Score fails TooLarge {
+  claim if succeeds {
+    every on: SpecSet<Switch> { result.at(on) == weight }
+  }
+
+  Score.of([Term { weight, switches: [] }])
+}
+
+// Returns the score that adds each switch's weight when it's on, given (switch, weight) pairs.
+pub fn Score.weighted(weights: [(Switch, Int)]) -> Score fails TooLarge {
+  claim if succeeds {
+    every on: SpecSet<Switch> {
+      result.at(on) == weights.sum(pair => if on.has(pair.0) { pair.1 } else { 0 })
+    }
+  }
+
+  var total = Polynomial()
+  for (switch, weight) in weights { total.add_term([switch], weight) }
+  Score.checked(total)
+}
+
 // Returns the sum of the terms. They may be in any order, and may repeat a switch or each other.
 pub fn Score.of(terms: [Term]) -> Score fails TooLarge {
   claim if succeeds {
@@ -59,6 +89,75 @@ fn Score.checked(take polynomial: Polynomial) -> Score fails TooLarge {
 
   if polynomial.magnitude > Int.max_value() { fail TooLarge {} }
   Score { polynomial }
+}
+
+// Adds to the score in place, which takes time in proportion to `other` alone.
+pub fn Score.add(edit self, other: Score) fails TooLarge {
+  claim if succeeds {
+    every on: SpecSet<Switch> { @at(on) == (old self).at(on) + other.at(on) }
+  }
+
+  claim if fails { identical(self, old self) }
+  claim if (old self).magnitude() + other.magnitude() <= Int.max_value() { succeeds }
+
+  if @polynomial.magnitude + other.polynomial.magnitude <= Int.max_value() {
+    @polynomial.add_scaled(other.polynomial, 1)
+    return
+  }
+
+  // The sum only fits if enough cancels, so work on a copy that can be thrown away.
+  var total = copy @polynomial
+  total.add_scaled(other.polynomial, 1)
+  self = Score.checked(total)
+}
+
+pub fn Score.plus(take self, other: Score) -> Score fails TooLarge {
+  claim if succeeds {
+    every on: SpecSet<Switch> { result.at(on) == (old self).at(on) + other.at(on) }
+  }
+
+  @add(other)
+  self
+}
+
+pub fn Score.minus(take self, other: Score) -> Score fails TooLarge {
+  claim if succeeds {
+    every on: SpecSet<Switch> { result.at(on) == (old self).at(on) - other.at(on) }
+  }
+
+  @plus(other.negated())
+}
+
+// The lowest value of the result is at the settings where this score is highest.
+pub fn Score.negated(self) -> Score {
+  claim every on: SpecSet<Switch> { result.at(on) == -@at(on) }
+
+  var polynomial = Polynomial()
+  polynomial.add_scaled(@polynomial, -1)
+  Score { polynomial }
+}
+
+pub fn Score.scaled(self, factor: Int) -> Score fails TooLarge {
+  claim if succeeds {
+    every on: SpecSet<Switch> { result.at(on) == factor * @at(on) }
+  }
+
+  claim if size_of(factor) * @magnitude() <= Int.max_value() { succeeds }
+
+  var product = Polynomial()
+  product.add_scaled(@polynomial, factor)
+  Score.checked(product)
+}
+
+// Takes time in proportion to the product of the two scores' numbers of terms.
+pub fn Score.times(self, other: Score) -> Score fails TooLarge {
+  claim if succeeds {
+    every on: SpecSet<Switch> { result.at(on) == @at(on) * other.at(on) }
+  }
+
+  claim if @magnitude() * other.magnitude() <= Int.max_value() { succeeds }
+
+  Score.checked(@polynomial.times(other.polynomial))
 }
 
 // Returns the score when the listed switches are on and all the others are off.

@@ -24,3 +24,15 @@ pub fn group_of(take switches: List<Switch>) -> List<Switch> {
 }
 
 expect group_of([3, 1, 3, 2, 1]) == [1, 2, 3]
+
+// Returns the product of two groups.
+pub fn union(left: [Switch], right: [Switch]) -> List<Switch> {
+  claim is_group(result)
+  claim every on: SpecSet<Switch> {
+    is_all_on(result, on) == (is_all_on(left, on) and is_all_on(right, on))
+  }
+
+  group_of(left + right)
+}
+
+expect union([1, 3], [2, 3]) == [1, 2, 3]

@@ -1,25 +1,31 @@
 // The terms of a score. Weights have 128 bits here, so that a calculation can pass through numbers
 // that a finished score couldn't hold.
 
-import ./groups { Switch, is_all_on, is_group }
+import ./groups { Switch, is_all_on, is_group, union }
 
 // The magnitude is the sum of the weights' sizes, which no value can exceed.
 pub type Polynomial { pub readonly weights: Map<List<Switch>, i128>, pub readonly magnitude: i128 }
-  claim @magnitude == @weights.entry_list().sum(term => size_of(term.value))
+  claim @magnitude == magnitude_of(@weights.entry_list())
   claim every group, weight in @weights { is_group(group) and weight != 0 }
 
 pub Polynomial is Equal
+
+pub type Entry = MapEntry<List<Switch>, i128>
 
 // What one term adds to the value.
 pub spec fn share(group: [Switch], weight: Int, on: SpecSet<Switch>) -> Int {
   if is_all_on(group, on) { weight } else { 0 }
 }
 
-pub spec fn Polynomial.at(self, on: SpecSet<Switch>) -> Int {
-  @weights.entry_list().sum(term => share(term.key, term.value, on))
+pub spec fn value_of(terms: [Entry], on: SpecSet<Switch>) -> Int {
+  terms.sum(term => share(term.key, term.value, on))
 }
 
+pub spec fn Polynomial.at(self, on: SpecSet<Switch>) -> Int { value_of(@weights.entry_list(), on) }
+
 pub spec fn size_of(weight: Int) -> Int { max(weight, -weight) }
+
+spec fn magnitude_of(terms: [Entry]) -> Int { terms.sum(term => size_of(term.value)) }
 
 pub fn Polynomial.new() -> Polynomial {
   claim result.weights.is_empty() and result.magnitude == 0
@@ -40,6 +46,67 @@ pub fn Polynomial.add_term(edit self, take group: List<Switch>, weight: i128) {
   if after == 0 { @weights.swap_remove(group) } else { @weights.put(group, after) }
 }
 
+pub fn Polynomial.add_scaled(edit self, other: Polynomial, factor: i128) {
+  claim every on: SpecSet<Switch> { @at(on) == (old self).at(on) + factor * other.at(on) }
+  claim @magnitude <= old @magnitude + size_of(factor) * other.magnitude
+
+  spec var done = 0
+  for group, weight in other.weights {
+    invariant done + magnitude_of(_rest.entry_list()) == other.magnitude
+    invariant @magnitude <= old @magnitude + size_of(factor) * done
+    invariant every on: SpecSet<Switch> {
+      @at(on) == (old self).at(on) + factor * (other.at(on) - value_of(_rest.entry_list(), on))
+    }
+
+    @add_term(group, factor * weight)
+    proof size_of_product(factor, weight)
+    spec done += size_of(weight)
+  }
+}
+
+// Adds one term times all of `other`.
+pub fn Polynomial.add_product(edit self, group: [Switch], factor: i128, other: Polynomial) {
+  claim every on: SpecSet<Switch> {
+    @at(on) == (old self).at(on) + share(group, factor, on) * other.at(on)
+  }
+
+  claim @magnitude <= old @magnitude + size_of(factor) * other.magnitude
+
+  spec var done = 0
+  for switches, weight in other.weights {
+    invariant done + magnitude_of(_rest.entry_list()) == other.magnitude
+    invariant @magnitude <= old @magnitude + size_of(factor) * done
+    invariant every on: SpecSet<Switch> {
+      @at(on) - (old self).at(on)
+        == share(group, factor, on) * (other.at(on) - value_of(_rest.entry_list(), on))
+    }
+
+    @add_term(union(group, switches), factor * weight)
+    proof size_of_product(factor, weight)
+    spec done += size_of(weight)
+  }
+}
+
+pub fn Polynomial.times(self, other: Polynomial) -> Polynomial {
+  claim every on: SpecSet<Switch> { result.at(on) == @at(on) * other.at(on) }
+  claim result.magnitude <= @magnitude * other.magnitude
+
+  var product = Polynomial()
+  spec var done = 0
+  for group, weight in @weights {
+    invariant done + magnitude_of(_rest.entry_list()) == @magnitude
+    invariant product.magnitude <= done * other.magnitude
+    invariant every on: SpecSet<Switch> {
+      product.at(on) == (@at(on) - value_of(_rest.entry_list(), on)) * other.at(on)
+    }
+
+    product.add_product(group, weight, other)
+    spec done += size_of(weight)
+  }
+
+  product
+}
+
 pub fn Polynomial.value(self, on: Set<Switch>) -> i128 {
   claim result == @at(SpecSet.of(on.keys()))
 
@@ -50,3 +117,5 @@ pub fn Polynomial.value(self, on: Set<Switch>) -> i128 {
 
   total
 }
+
+proof fn size_of_product(a: Int, b: Int) { claim size_of(a * b) == size_of(a) * size_of(b) }
