@@ -5,6 +5,7 @@ pub module
 
 import ./src/groups { group_of }
 import ./src/polynomial { Polynomial, share, size_of }
+import ./src/uniqueness
 
 // You choose the switches' numbers, which start at 0 and may have gaps.
 pub type Switch = groups.Switch
@@ -17,6 +18,18 @@ pub type Score { polynomial: Polynomial }
   claim @polynomial.magnitude <= Int.max_value()
 
 pub Score is Equal
+
+pub proof fn scores_that_agree_are_equal(a: Score, b: Score) {
+  claim (a == b) == every on: SpecSet<Switch> { a.at(on) == b.at(on) }
+
+  if a == b {
+    permutation_of_equal_maps(a.polynomial.weights, b.polynomial.weights)
+  }
+
+  if every on: SpecSet<Switch> { a.at(on) == b.at(on) } {
+    uniqueness.values_decide_terms(a.polynomial, b.polynomial)
+  }
+}
 
 // The sizes of a score's weights have to add up to an Int. Then each of its values fits in one too.
 pub data TooLarge {}
@@ -170,9 +183,35 @@ pub fn Score.value(self, on: [Switch]) -> Int {
 // Returns the terms, ordered by how many switches they have, and then by those switches. Each lists
 // its switches in ascending order, no two have the same ones, and none has a weight of 0.
 pub fn Score.terms(self) -> List<Term> {
+  claim every on: SpecSet<Switch> {
+    result.sum(term => share(term.switches, term.weight, on)) == @at(on)
+  }
+
+  claim every term in result { @polynomial.weights.get(term.switches) == i128(term.weight) }
+  claim every group, weight in @polynomial.weights {
+    any term in result { term.switches == group and term.weight == weight }
+  }
+
+  claim result.strictly_sorted(comes_before)
+
   var terms = @polynomial.weights.map((switches, weight) => Term { weight: Int(weight), switches })
-  terms.sort_by(term => (term.switches.size, term.switches[..]))
+  terms.sort_with(comes_before)
   terms
+}
+
+fn comes_before(a: Term, b: Term) -> Bool {
+  if a.switches.size == b.switches.size {
+    a.switches < b.switches
+  } else {
+    a.switches.size < b.switches.size
+  }
+}
+
+pub proof fn equal_scores_list_the_same_terms(a: Score, b: Score) {
+  require a == b
+  claim a.terms() == b.terms()
+
+  same_members_sorted(a.terms(), b.terms(), comes_before)
 }
 
 // Returns the switches that can affect the score, in ascending order.
