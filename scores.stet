@@ -3,6 +3,7 @@
 
 pub module
 
+import ./src/flips { flipped }
 import ./src/groups { group_of }
 import ./src/polynomial { Polynomial, share, size_of }
 import ./src/uniqueness
@@ -178,6 +179,31 @@ pub fn Score.value(self, on: [Switch]) -> Int {
   claim result == @at(SpecSet.of(on))
 
   Int(@polynomial.value(Set.of(on)))
+}
+
+// Returns how much the score would rise if this switch were flipped, when the listed ones are on.
+// It visits every term, so to compare many flips, use `flip_effects`.
+pub fn Score.flip_effect(self, switch: Switch, on: [Switch]) -> Int {
+  claim result == @at(flipped(SpecSet.of(on), switch)) - @at(SpecSet.of(on))
+
+  Int(flips.effect(@polynomial, switch, on))
+}
+
+// Returns the `flip_effect` of each of the score's switches, in ascending order of switch.
+pub fn Score.flip_effects(self, on: [Switch]) -> Map<Switch, Int> {
+  claim every switch: Switch {
+    (result.get(switch) else 0) == @at(flipped(SpecSet.of(on), switch)) - @at(SpecSet.of(on))
+  }
+
+  var effects = Map<Switch, Int>()
+  for switch in @switches() {
+    invariant every other: Switch { (effects.get(other) else 0) == 0 }
+
+    effects[switch] = 0
+  }
+
+  flips.add_effects(edit effects, @polynomial, on)
+  effects
 }
 
 // Returns the terms, ordered by how many switches they have, and then by those switches. Each lists

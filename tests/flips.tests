@@ -1,0 +1,26 @@
+import scores { Score }
+import ./model { SmallTerm, few, plain_value, settings, term, terms_of }
+
+test "a flip's effect is the score after it minus the score before" (small: List<SmallTerm>) {
+  terms = terms_of(small)
+  score = Score.of(terms)
+  for on in settings() {
+    effects = score.flip_effects(on)
+    expect effects.keys() == score.switches()
+
+    // The last of these switches isn't in any term.
+    for switch in 0..=few {
+      after = if on.has(switch) { on.filter(other => other != switch) } else { on + [switch] }
+      change = plain_value(terms, after) - plain_value(terms, on)
+      expect score.flip_effect(switch, on) == change
+      expect (effects.get(switch) else 0) == change
+    }
+  }
+}
+
+test "the largest effects fit" {
+  most = Int.max_value()
+  score = Score.of([term(1 - most, [0, 1]), term(-1, [0])])
+  expect score.flip_effect(0, [1]) == -most and score.flip_effect(0, [0, 1]) == most
+  expect score.flip_effects([0, 1]) == Map.of_pairs([(0, most), (1, most - 1)])
+}
