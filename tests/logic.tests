@@ -1,0 +1,74 @@
+import scores { Switch }
+import scores/conditions { Condition, agree, all_of, all_on, any_of, both, constant, differ }
+import scores/conditions { either, implies, is_off, is_on, opposite }
+import ./model { FewSwitch, settings }
+
+pub type Formula =
+  | fixed(Bool)
+  | on(FewSwitch)
+  | off(FewSwitch)
+  | each_on(List<FewSwitch>)
+  | negation(Formula)
+  | joined(Joint, Formula, Formula)
+  | all(List<Formula>)
+  | some_of(List<Formula>)
+
+pub type Joint = both | either | differ | agree | implies
+
+pub fn is_true(formula: Formula, on: [Switch]) -> Bool {
+  match formula {
+    :fixed(holds) => holds
+    :on(switch) => on.has(switch)
+    :off(switch) => not on.has(switch)
+    :each_on(switches) => switches.all(switch => on.has(switch))
+    :negation(inner) => not is_true(inner, on)
+    :joined(:both, a, b) => is_true(a, on) and is_true(b, on)
+    :joined(:either, a, b) => is_true(a, on) or is_true(b, on)
+    :joined(:differ, a, b) => is_true(a, on) != is_true(b, on)
+    :joined(:agree, a, b) => is_true(a, on) == is_true(b, on)
+    :joined(:implies, a, b) => not is_true(a, on) or is_true(b, on)
+    :all(parts) => parts.all(part => is_true(part, on))
+    :some_of(parts) => parts.any(part => is_true(part, on))
+  }
+}
+
+pub fn condition_of(formula: Formula) -> Condition {
+  match formula {
+    :fixed(holds) => constant(holds)
+    :on(switch) => is_on(switch)
+    :off(switch) => is_off(switch)
+    :each_on(switches) => all_on(switches.map(switch => Switch(switch)))
+    :negation(inner) => opposite(condition_of(inner))
+    :joined(:both, a, b) => both(condition_of(a), condition_of(b))
+    :joined(:either, a, b) => either(condition_of(a), condition_of(b))
+    :joined(:differ, a, b) => differ(condition_of(a), condition_of(b))
+    :joined(:agree, a, b) => agree(condition_of(a), condition_of(b))
+    :joined(:implies, a, b) => implies(condition_of(a), condition_of(b))
+    :all(parts) => all_of(parts.map(part => condition_of(part)))
+    :some_of(parts) => any_of(parts.map(part => condition_of(part)))
+  }
+}
+
+test "a condition is 1 when its formula is true, and otherwise 0" (formula: Formula) {
+  condition = condition_of(formula)
+  for on in settings() {
+    expect condition.holds(on) == is_true(formula, on)
+    expect condition.score.value(on) == Int(is_true(formula, on))
+    expect condition.worth(-7).value(on) == if is_true(formula, on) { -7 } else { 0 }
+  }
+}
+
+test "conditions that mean the same are equal" (first: Formula, second: Formula) {
+  (a, b) = (condition_of(first), condition_of(second))
+  expect opposite(both(a, b)) == either(opposite(a), opposite(b))
+  expect implies(a, b) == implies(opposite(b), opposite(a))
+  expect differ(a, a) == constant(false)
+}
+
+test "the building blocks have the usual terms" {
+  (a, b) = (is_on(0), is_on(1))
+  expect "{either(a, b).score}" == "x0 + x1 - x0*x1"
+  expect "{differ(a, b).score}" == "x0 + x1 - 2*x0*x1"
+  expect "{implies(a, b).score}" == "1 - x0 + x0*x1"
+  expect all_of([]) == constant(true) and any_of([]) == constant(false)
+}
