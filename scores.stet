@@ -3,9 +3,11 @@
 
 pub module
 
+import ./conditions { Condition }
 import ./src/flips { flipped }
 import ./src/groups { group_of }
 import ./src/polynomial { Polynomial, share, size_of }
+import ./src/substitution { overridden, with_switch }
 import ./src/uniqueness
 
 // You choose the switches' numbers, which start at 0 and may have gaps.
@@ -172,6 +174,25 @@ pub fn Score.times(self, other: Score) -> Score fails TooLarge {
   claim if @magnitude() * other.magnitude() <= Int.max_value() { succeeds }
 
   Score.checked(@polynomial.times(other.polynomial))
+}
+
+// Returns the score in which the switch counts as on exactly when the condition holds. The
+// condition may mention that switch, so `substitute(3, is_off(3))` swaps its two meanings.
+pub fn Score.substitute(self, switch: Switch, condition: Condition) -> Score fails TooLarge {
+  claim if succeeds {
+    every on: SpecSet<Switch> {
+      result.at(on) == @at(with_switch(on, switch, condition.holds_at(on)))
+    }
+  }
+
+  Score.checked(substitution.substitute(@polynomial, switch, condition.score.polynomial))
+}
+
+// Returns the score over the other switches, once these are fixed as on (true) or off (false).
+pub fn Score.given(self, fixed: Map<Switch, Bool>) -> Score {
+  claim every on: SpecSet<Switch> { result.at(on) == @at(overridden(on, fixed)) }
+
+  Score { polynomial: substitution.given(@polynomial, fixed) }
 }
 
 // Returns the score when the listed switches are on and all the others are off.

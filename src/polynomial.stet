@@ -25,7 +25,7 @@ pub spec fn Polynomial.at(self, on: SpecSet<Switch>) -> Int { value_of(@weights.
 
 pub spec fn size_of(weight: Int) -> Int { max(weight, -weight) }
 
-spec fn magnitude_of(terms: [Entry]) -> Int { terms.sum(term => size_of(term.value)) }
+pub spec fn magnitude_of(terms: [Entry]) -> Int { terms.sum(term => size_of(term.value)) }
 
 pub fn Polynomial.new() -> Polynomial {
   claim result.weights.is_empty() and result.magnitude == 0

@@ -1,5 +1,5 @@
 import scores { Score }
-import ./model { SmallTerm, few, plain_value, settings, term, terms_of }
+import ./model { SmallTerm, few, plain_value, settings, term, terms_of, with_switch }
 
 test "a flip's effect is the score after it minus the score before" (small: List<SmallTerm>) {
   terms = terms_of(small)
@@ -10,7 +10,7 @@ test "a flip's effect is the score after it minus the score before" (small: List
 
     // The last of these switches isn't in any term.
     for switch in 0..=few {
-      after = if on.has(switch) { on.filter(other => other != switch) } else { on + [switch] }
+      after = with_switch(on, switch, not on.has(switch))
       change = plain_value(terms, after) - plain_value(terms, on)
       expect score.flip_effect(switch, on) == change
       expect (effects.get(switch) else 0) == change

@@ -20,6 +20,11 @@ pub fn plain_value(terms: [Term], on: [Switch]) -> Int {
   terms.sum(each => if each.switches.all(switch => on.has(switch)) { each.weight } else { 0 })
 }
 
+pub fn with_switch(on: [Switch], switch: Switch, is_on: Bool) -> List<Switch> {
+  others = on.filter(other => other != switch)
+  if is_on { others + [switch] } else { others }
+}
+
 pub fn numbers(from: Size, to: Size) -> List<Switch> {
   List.filled_by(to - from, at => Switch(from + at))
 }
