@@ -16,6 +16,8 @@ pub type Switch = groups.Switch
 // A term adds its weight when all of its switches are on. With no switches, it always does.
 pub data Term { weight: Int, switches: List<Switch> }
 
+pub data Bounds { low: Int, high: Int }
+
 // Two scores are `==` exactly when they agree on every setting.
 pub type Score { polynomial: Polynomial }
   claim @polynomial.magnitude <= Int.max_value()
@@ -200,6 +202,14 @@ pub fn Score.value(self, on: [Switch]) -> Int {
   claim result == @at(SpecSet.of(on))
 
   Int(@polynomial.value(Set.of(on)))
+}
+
+// Returns limits that no value is outside. They're reached if no term has more than one switch.
+pub fn Score.bounds(self) -> Bounds {
+  claim every on: SpecSet<Switch> { result.low <= @at(on) <= result.high }
+
+  (low, high) = @polynomial.bounds()
+  Bounds { low: Int(low), high: Int(high) }
 }
 
 // Returns how much the score would rise if this switch were flipped, when the listed ones are on.

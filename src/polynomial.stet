@@ -118,4 +118,21 @@ pub fn Polynomial.value(self, on: Set<Switch>) -> i128 {
   total
 }
 
+// Returns (low, high), by counting each term only in the direction of its sign.
+pub fn Polynomial.bounds(self) -> (i128, i128) {
+  claim every on: SpecSet<Switch> { result.0 <= @at(on) <= result.1 }
+
+  var low: i128 = 0, high: i128 = 0
+  for group, weight in @weights {
+    invariant every on: SpecSet<Switch> {
+      low <= @at(on) - value_of(_rest.entry_list(), on) <= high
+    }
+
+    if group.is_empty() or weight < 0 { low += weight }
+    if group.is_empty() or weight > 0 { high += weight }
+  }
+
+  (low, high)
+}
+
 proof fn size_of_product(a: Int, b: Int) { claim size_of(a * b) == size_of(a) * size_of(b) }

@@ -1,0 +1,116 @@
+// Rules as scores. A penalty is 0 when its rule is kept, and at least 1 when it's broken. Scale one
+// by `strict_weight`, or by what breaking it should cost, and add it to a score to be minimized.
+//
+// A switch that's listed twice counts once.
+
+pub module
+
+import ./conditions { Condition, is_on, opposite }
+import ./scores { Score, Switch, TooLarge }
+import ./src/groups { group_of }
+
+// Returns a weight that makes a rule unbreakable: with the penalty scaled by it, any setting that
+// breaks the rule scores worse than any that keeps it. Pass the score without its strict penalties,
+// and use the one weight for them all.
+pub fn strict_weight(objective: Score) -> Int fails TooLarge {
+  claim if succeeds {
+    every a: SpecSet<Switch> {
+      every b: SpecSet<Switch> { objective.at(a) < objective.at(b) + result }
+    }
+  }
+
+  bounds = objective.bounds()
+  Int.of(i128(bounds.high) - bounds.low + 1) else fail TooLarge {}
+}
+
+// Costs 1 unless the condition holds.
+pub fn unless(condition: Condition) -> Score fails TooLarge {
+  claim if succeeds {
+    every on: SpecSet<Switch> {
+      result.at(on) == if condition.holds_at(on) { 0 } else { 1 }
+    }
+  }
+
+  opposite(condition).score
+}
+
+// Costs the square of how far the amount is from the target.
+pub fn equal_to(amount: Score, target: Int) -> Score fails TooLarge {
+  claim if succeeds {
+    every on: SpecSet<Switch> {
+      result.at(on) == (amount.at(on) - target) * (amount.at(on) - target)
+        and charges_unless(result.at(on), amount.at(on) == target)
+    }
+  }
+
+  gap = amount.minus(Score.constant(target))
+  gap.times(gap)
+}
+
+// Costs the square of how many switches too many, or too few, are on.
+pub fn exactly(wanted: Int, switches: [Switch]) -> Score fails TooLarge {
+  claim if succeeds {
+    every on: SpecSet<Switch> {
+      charges_unless(result.at(on), count_on(switches, on) == wanted)
+    }
+  }
+
+  equal_to(count(switches), wanted)
+}
+
+pub fn exactly_one(switches: [Switch]) -> Score fails TooLarge {
+  claim if succeeds {
+    every on: SpecSet<Switch> { charges_unless(result.at(on), count_on(switches, on) == 1) }
+  }
+
+  exactly(1, switches)
+}
+
+// Costs 1 for each pair of the switches that are both on.
+pub fn at_most_one(switches: [Switch]) -> Score fails TooLarge {
+  claim if succeeds {
+    every on: SpecSet<Switch> { charges_unless(result.at(on), count_on(switches, on) <= 1) }
+  }
+
+  distinct = group_of(switches)
+  var pairs = Score.zero(), earlier = Score.zero()
+  for at, switch in distinct {
+    invariant every on: SpecSet<Switch> {
+      earlier.at(on) == distinct[..at].count(each => on.has(each))
+        and charges_unless(pairs.at(on), earlier.at(on) <= 1)
+    }
+
+    next = is_on(switch).score
+    pairs.add(earlier.times(next))
+    earlier.add(next)
+  }
+
+  pairs
+}
+
+// Returns the amount that counts how many of the switches are on.
+pub fn count(switches: [Switch]) -> Score fails TooLarge {
+  claim if succeeds {
+    every on: SpecSet<Switch> { result.at(on) == count_on(switches, on) }
+  }
+
+  distinct = group_of(switches)
+  var total = Score.zero()
+  for at, switch in distinct {
+    invariant every on: SpecSet<Switch> {
+      total.at(on) == distinct[..at].count(each => on.has(each))
+    }
+
+    total.add(is_on(switch).score)
+  }
+
+  total
+}
+
+pub spec fn charges_unless(cost: Int, is_kept: Bool) -> Bool {
+  if is_kept { cost == 0 } else { cost >= 1 }
+}
+
+pub spec fn count_on(switches: [Switch], on: SpecSet<Switch>) -> Int {
+  switches.sorted().deduped().count(switch => on.has(switch))
+}
