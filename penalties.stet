@@ -6,8 +6,10 @@
 pub module
 
 import ./conditions { Condition, is_on, opposite }
-import ./scores { Score, Switch, TooLarge }
+import ./scores { NumberingError, Score, Switch, Term, TooLarge }
 import ./src/groups { group_of }
+import ./src/numbering { agree_below, check_count, ignores_new_switches }
+import ./src/slack
 
 // Returns a weight that makes a rule unbreakable: with the penalty scaled by it, any setting that
 // breaks the rule scores worse than any that keeps it. Pass the score without its strict penalties,
@@ -88,6 +90,70 @@ pub fn at_most_one(switches: [Switch]) -> Score fails TooLarge {
   pairs
 }
 
+// Charges for an amount that's over the limit. This needs slack switches, about as many as the
+// amount's range has bits, which are numbered from `switch_count` and added to it. The penalty is 0
+// for a kept rule once they're set right, which an optimizer does as it minimizes the score.
+pub fn at_most(amount: Score, limit: Int, edit switch_count: Size) -> Score
+    fails TooLarge | NumberingError {
+  claim if succeeds {
+    every on: SpecSet<Switch> {
+      result.at(on) >= if amount.at(on) <= limit { 0 } else { 1 }
+    }
+  }
+
+  claim if succeeds {
+    every on: SpecSet<Switch> {
+      if amount.at(on) <= limit { can_be_free(result, on, old switch_count) }
+    }
+  }
+
+  claim if fails { switch_count == old switch_count }
+
+  check_count(amount.polynomial, switch_count)
+  bounds = amount.bounds()
+  if bounds.high <= limit { return Score.zero() }
+
+  var new_count = switch_count
+  steps = slack.steps(max(limit, bounds.low) - bounds.low, edit new_count)
+  padding = Score.of(steps.map(step => Term { weight: step.weight, switches: [step.switch] }))
+  penalty = equal_to(amount.plus(padding), limit)
+
+  prove every on: SpecSet<Switch> { padding.at(on) == slack.slack_at(steps, on) }
+  prove every on: SpecSet<Switch> { slack.slack_at(steps, on) >= 0 }
+  prove every on: SpecSet<Switch> {
+    if amount.at(on) <= limit { can_be_free(penalty, on, switch_count) }
+  } by {
+    filled = slack.filled(on, steps, limit - amount.at(on))
+    slack.fills_exactly(on, steps, switch_count, limit - amount.at(on))
+    ignores_new_switches(amount.polynomial, switch_count, on, filled)
+    prove penalty.at(filled) == 0
+  }
+
+  switch_count = new_count
+  penalty
+}
+
+// Charges for an amount that's under the limit, with slack switches as `at_most` does.
+pub fn at_least(amount: Score, limit: Int, edit switch_count: Size) -> Score
+    fails TooLarge | NumberingError {
+  claim if succeeds {
+    every on: SpecSet<Switch> {
+      result.at(on) >= if amount.at(on) >= limit { 0 } else { 1 }
+    }
+  }
+
+  claim if succeeds {
+    every on: SpecSet<Switch> {
+      if amount.at(on) >= limit { can_be_free(result, on, old switch_count) }
+    }
+  }
+
+  claim if fails { switch_count == old switch_count }
+
+  // Any limit up to the lowest amount is always kept, and the least Int couldn't be negated.
+  at_most(amount.negated(), -max(limit, amount.bounds().low), edit switch_count)
+}
+
 // Returns the amount that counts how many of the switches are on.
 pub fn count(switches: [Switch]) -> Score fails TooLarge {
   claim if succeeds {
@@ -109,6 +175,13 @@ pub fn count(switches: [Switch]) -> Score fails TooLarge {
 
 pub spec fn charges_unless(cost: Int, is_kept: Bool) -> Bool {
   if is_kept { cost == 0 } else { cost >= 1 }
+}
+
+// Some setting of the slack switches, which start at `first_slack`, makes the penalty 0.
+pub spec fn can_be_free(penalty: Score, on: SpecSet<Switch>, first_slack: Int) -> Bool {
+  any filled: SpecSet<Switch> {
+    agree_below(first_slack, on, filled) and penalty.at(filled) == 0
+  }
 }
 
 pub spec fn count_on(switches: [Switch], on: SpecSet<Switch>) -> Int {

@@ -6,6 +6,7 @@ pub module
 import ./conditions { Condition }
 import ./src/flips { flipped }
 import ./src/groups { group_of }
+import ./src/numbering
 import ./src/polynomial { Polynomial, share, size_of }
 import ./src/substitution { overridden, with_switch }
 import ./src/uniqueness
@@ -19,7 +20,7 @@ pub data Term { weight: Int, switches: List<Switch> }
 pub data Bounds { low: Int, high: Int }
 
 // Two scores are `==` exactly when they agree on every setting.
-pub type Score { polynomial: Polynomial }
+pub type Score { internal readonly polynomial: Polynomial }
   claim @polynomial.magnitude <= Int.max_value()
 
 pub Score is Equal
@@ -44,6 +45,10 @@ pub TooLarge is Shown {
     "the sizes of the score's weights add up to more than 2^63 - 1"
   }
 }
+
+// Why new switches couldn't be numbered. It's `:uncounted(switch)` if the score has a switch that
+// isn't below the count that you gave, and `:no_numbers_left` at 2^56.
+pub type NumberingError = numbering.NumberingError
 
 // For claims: the score's value when just these switches are on.
 pub spec fn Score.at(self, on: SpecSet<Switch>) -> Int { @polynomial.at(on) }
@@ -207,6 +212,7 @@ pub fn Score.value(self, on: [Switch]) -> Int {
 // Returns limits that no value is outside. They're reached if no term has more than one switch.
 pub fn Score.bounds(self) -> Bounds {
   claim every on: SpecSet<Switch> { result.low <= @at(on) <= result.high }
+  claim result.low > Int.min_value()
 
   (low, high) = @polynomial.bounds()
   Bounds { low: Int(low), high: Int(high) }

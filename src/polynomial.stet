@@ -121,9 +121,11 @@ pub fn Polynomial.value(self, on: Set<Switch>) -> i128 {
 // Returns (low, high), by counting each term only in the direction of its sign.
 pub fn Polynomial.bounds(self) -> (i128, i128) {
   claim every on: SpecSet<Switch> { result.0 <= @at(on) <= result.1 }
+  claim -@magnitude <= result.0
 
   var low: i128 = 0, high: i128 = 0
   for group, weight in @weights {
+    invariant low - magnitude_of(_rest.entry_list()) >= -@magnitude
     invariant every on: SpecSet<Switch> {
       low <= @at(on) - value_of(_rest.entry_list(), on) <= high
     }

@@ -1,0 +1,53 @@
+// Gives numbers to new switches. The caller says how many are in use, since a score can't tell: a
+// switch whose terms have all canceled is still the caller's.
+
+import ./groups { Switch }
+import ./polynomial { Polynomial }
+
+pub type NumberingError = uncounted(Switch) | no_numbers_left
+
+pub NumberingError is Shown {
+  fn text(self) -> Text {
+    match self {
+      :uncounted(switch) => "the score uses switch {switch}, which isn't below the switch count"
+      :no_numbers_left => "there's no number left for a new switch"
+    }
+  }
+}
+
+pub spec fn agree_below(count: Int, a: SpecSet<Switch>, b: SpecSet<Switch>) -> Bool {
+  every switch: Switch { switch >= count or a.has(switch) == b.has(switch) }
+}
+
+pub spec fn is_counted(polynomial: Polynomial, count: Int) -> Bool {
+  every group, _ in polynomial.weights {
+    every switch in group { switch < count }
+  }
+}
+
+// Fails if a new switch could get the number of one that's in the polynomial.
+pub fn check_count(polynomial: Polynomial, count: Size) fails NumberingError {
+  claim succeeds == is_counted(polynomial, count)
+
+  for group, _ in polynomial.weights {
+    if group.last() is some(highest) and highest >= count { fail :uncounted(highest) }
+  }
+}
+
+pub fn new_switch(edit count: Size) -> Switch fails NumberingError {
+  claim if succeeds { result == old count and count == old count + 1 }
+
+  switch = count
+  count = Size.of(count + 1) else fail :no_numbers_left
+  switch
+}
+
+pub proof fn ignores_new_switches(
+  polynomial: Polynomial,
+  count: Int,
+  a: SpecSet<Switch>,
+  b: SpecSet<Switch>,
+) {
+  require is_counted(polynomial, count), agree_below(count, a, b)
+  claim polynomial.at(a) == polynomial.at(b)
+}
