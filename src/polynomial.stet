@@ -33,7 +33,7 @@ pub fn Polynomial.new() -> Polynomial {
   Polynomial { weights: Map(), magnitude: 0 }
 }
 
-fn Polynomial.weight(self, group: [Switch]) -> i128 { @weights.get(group) else 0 }
+pub fn Polynomial.weight(self, group: [Switch]) -> i128 { @weights.get(group) else 0 }
 
 pub fn Polynomial.add_term(edit self, take group: List<Switch>, weight: i128) {
   proved require is_group(group)
