@@ -138,3 +138,9 @@ pub fn Polynomial.bounds(self) -> (i128, i128) {
 }
 
 proof fn size_of_product(a: Int, b: Int) { claim size_of(a * b) == size_of(a) * size_of(b) }
+
+// The order in which a setting has its switches doesn't matter.
+pub proof fn same_value(polynomial: Polynomial, a: SpecSet<Switch>, b: SpecSet<Switch>) {
+  require every switch: Switch { a.has(switch) == b.has(switch) }
+  claim polynomial.at(a) == polynomial.at(b)
+}

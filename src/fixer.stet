@@ -1,0 +1,133 @@
+// Fixes evident switches one at a time. Fixing one rewrites only the terms that have it, which may
+// merge with others, and then their switches get another look.
+
+import ../scores { Score }
+import ./effect_ranges { EffectRanges }
+import ./groups { Switch, is_all_on, is_group }
+import ./polynomial { same_value, share }
+import ./substitution { overridden, with_switch }
+
+type Fixer {
+  ranges: EffectRanges,
+  // What's left of each term's group. Terms that have merged have the same one.
+  groups: List<List<Switch>>,
+  // The positions in `groups` that had each switch at the start.
+  positions: Map<Switch, List<Size>>,
+  pending: Deque<Switch>,
+}
+  claim every group in @groups { is_group(group) }
+  claim every group, _ in @ranges.polynomial.weights { @groups.has(group) }
+  claim every at, group in @groups {
+    every switch in group { is_listed(@positions, switch, at) }
+  }
+
+pub fn evident_settings(score: Score) -> Map<Switch, Bool> {
+  claim every on: SpecSet<Switch> { score.at(overridden(on, result)) <= score.at(on) }
+
+  var fixer = Fixer(score), fixed = Map<Switch, Bool>()
+  while fixer.pending.pop_front() is some(switch) {
+    invariant every on: SpecSet<Switch> {
+      fixer.at(on) == score.at(overridden(on, fixed)) and fixer.at(on) <= score.at(on)
+    }
+
+    if fixed.has(switch) { continue }
+    is_on = fixer.ranges.evident_setting(switch) else continue
+    fixer.fix(switch, is_on)
+    spec earlier = fixed
+    fixed[switch] = is_on
+    prove every on: SpecSet<Switch> {
+      score.at(overridden(on, fixed))
+        == score.at(overridden(with_switch(on, switch, is_on), earlier))
+    } by {
+      same_value(
+        score.polynomial,
+        overridden(on, fixed),
+        overridden(with_switch(on, switch, is_on), earlier),
+      )
+    }
+  }
+
+  fixed
+}
+
+// The terms are taken in their listed order, so that equal scores break ties in the same way.
+fn Fixer.new(score: Score) -> Fixer {
+  claim every on: SpecSet<Switch> { result.at(on) == score.at(on) }
+
+  terms = score.terms()
+  var fixer = Fixer { ranges: EffectRanges(), groups: [], positions: Map(), pending: Deque() }
+  for at, term in terms {
+    invariant every on: SpecSet<Switch> {
+      fixer.at(on) == terms[..at].sum(each => share(each.switches, each.weight, on))
+    }
+
+    fixer.add_term(term.switches, term.weight)
+  }
+
+  fixer
+}
+
+fn Fixer.add_term(edit self, group: List<Switch>, weight: Int) {
+  proved require is_group(group)
+  claim every on: SpecSet<Switch> { @at(on) == (old self).at(on) + share(group, weight, on) }
+
+  list_position(edit @positions, group, @groups.size)
+  @groups.push(group)
+  @ranges.add_term(group, weight)
+  queue(edit @pending, group)
+}
+
+fn Fixer.fix(edit self, switch: Switch, is_on: Bool) {
+  claim every on: SpecSet<Switch> { @at(on) == (old self).at(with_switch(on, switch, is_on)) }
+
+  positions = copy (@positions.get(switch) else [])
+  for done, at in positions {
+    invariant every other, group in @groups {
+      if group.has(switch) { positions[done..].has(other) }
+    }
+
+    invariant every on: SpecSet<Switch> {
+      @at(with_switch(on, switch, is_on)) == (old self).at(with_switch(on, switch, is_on))
+    }
+
+    @fix_in_term(at, switch, is_on)
+  }
+
+  prove every group, _ in @ranges.polynomial.weights { not group.has(switch) }
+  prove every on: SpecSet<Switch> { @at(on) == @at(with_switch(on, switch, is_on)) }
+}
+
+fn Fixer.fix_in_term(edit self, at: Size, switch: Switch, is_on: Bool) {
+  claim @groups.size == old @groups.size and not @groups[at].has(switch)
+  claim every other, group in @groups { other == at or group == (old @groups)[other] }
+  claim every on: SpecSet<Switch> {
+    @at(with_switch(on, switch, is_on)) == (old self).at(with_switch(on, switch, is_on))
+  }
+
+  group = copy @groups[at]
+  if not group.has(switch) { return }
+  weight = @ranges.polynomial.weight(group)
+  @ranges.add_term(group, -weight)
+  @groups[at] = if is_on { group.filter(other => other != switch) } else { [] }
+  if is_on { @ranges.add_term(@groups[at], weight) }
+  queue(edit @pending, group)
+}
+
+fn list_position(edit positions: Map<Switch, List<Size>>, group: [Switch], at: Size) {
+  claim every switch in group { is_listed(positions, switch, at) }
+  claim every switch, list in old positions {
+    every other in list { is_listed(positions, switch, other) }
+  }
+
+  for switch in group { positions.get_or_insert(switch, []).push(at) }
+}
+
+fn queue(edit pending: Deque<Switch>, group: [Switch]) {
+  for switch in group { pending.push_back(switch) }
+}
+
+spec fn Fixer.at(self, on: SpecSet<Switch>) -> Int { @ranges.polynomial.at(on) }
+
+spec fn is_listed(positions: Map<Switch, List<Size>>, switch: Switch, at: Int) -> Bool {
+  positions.get(switch) is some(list) and any each in list { each == at }
+}

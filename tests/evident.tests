@@ -1,0 +1,57 @@
+import scores { Score, Term }
+import scores/fixing { fix_evident }
+import ./model { SmallTerm, few, plain_value, random_terms, settings, term, terms_of }
+
+fn check_fixing(terms: [Term], switch_count: Size) {
+  score = Score.of(terms)
+  fixing = fix_evident(score)
+  all = settings(switch_count)
+  expect all.map(on => fixing.rest.value(on)).min() == all.map(on => plain_value(terms, on)).min()
+  for on in all {
+    expect plain_value(terms, fixing.complete(on)) == fixing.rest.value(on)
+  }
+
+  expect (fixing.fixed.keys() + fixing.rest.switches()).sorted() == score.switches()
+  expect fix_evident(Score.of(terms.reversed())) == fixing
+
+  // Nothing evident is left: each switch's shared terms could outweigh its own, either way.
+  for switch in fixing.rest.switches() {
+    its_terms = fixing.rest.terms().filter(each => each.switches.has(switch))
+    own = its_terms.sum(each => if each.switches.size == 1 { each.weight } else { 0 })
+    shared = its_terms.filter(each => each.switches.size > 1).map(each => each.weight)
+    expect own + shared.sum(weight => min(weight, 0)) < 0
+    expect own + shared.sum(weight => max(weight, 0)) > 0
+  }
+}
+
+test "fixing keeps an optimum, and leaves nothing evident" (small: List<SmallTerm>) {
+  check_fixing(terms_of(small), few)
+}
+
+test "the same holds where many terms overlap" (seed: u64) {
+  check_fixing(random_terms(seed, 6, 20, 4), 6)
+}
+
+test "when two switches tie, they aren't both fixed on" {
+  fixing = fix_evident(Score.of([term(-1, [0]), term(-1, [1]), term(1, [0, 1])]))
+  expect fixing.fixed == Map.of_pairs([(0, true), (1, false)])
+  expect fixing.rest == Score.constant(-1) and fixing.complete([]) == [0]
+}
+
+test "a switch with no evident setting is left alone" {
+  score = Score.of([term(-1, [0]), term(-1, [1]), term(2, [0, 1])])
+  fixing = fix_evident(score)
+  expect fixing.fixed.is_empty() and fixing.rest == score
+}
+
+test "terms that cancel once a switch is fixed make others evident" {
+  clash = [term(-1, [0]), term(-1, [1]), term(9, [0, 1])]
+  fixing = fix_evident(Score.of(clash + [term(-9, [0, 1, 2]), term(-1, [2])]))
+  expect fixing.complete([]) == [0, 1, 2] and fixing.rest == Score.constant(-3)
+}
+
+test "the largest weights can be fixed" {
+  most = Int.max_value()
+  fixing = fix_evident(Score.of([term(1 - most, [0, 1]), term(-1, [])]))
+  expect fixing.rest == Score.constant(-most)
+}
