@@ -1,0 +1,110 @@
+// Rewrites a score so that no term has more than two switches, which is the form (QUBO) that most
+// outside optimizers take.
+
+pub module
+
+import ./scores { NumberingError, Score, Switch, TooLarge }
+import ./src/groups { group_of }
+import ./src/numbering { agree_below, check_count, ignores_new_switches }
+import ./src/reducer { are_numbered, are_right, rises_unless }
+import ./src/substitution { with_switch }
+
+// A new switch that stands for "both `first` and `second` are on", which may be earlier helpers.
+pub type Helper = reducer.Helper
+
+pub type Reduction {
+  pub readonly score: Score,
+  pub readonly helpers: List<Helper>,
+  pub readonly first_helper: Size,
+}
+  claim are_numbered(@helpers, @first_helper)
+
+pub Reduction is Equal
+
+// Your switches are those below `switch_count`, and the helpers are numbered from there. The result
+// is to be minimized, so if you want the highest value, negate the score before you reduce it.
+pub fn reduce(score: Score, switch_count: Size) -> Reduction fails TooLarge | NumberingError {
+  claim if succeeds { result.first_helper == switch_count }
+
+  // No setting of the helpers does better than the original score, and a wrong one does worse.
+  claim if succeeds {
+    every on: SpecSet<Switch> {
+      every with_helpers: SpecSet<Switch> {
+        if agree_below(switch_count, on, with_helpers) {
+          rises_unless(
+            are_right(result.helpers, with_helpers),
+            score.at(on),
+            result.score.at(with_helpers),
+          )
+        }
+      }
+    }
+  }
+
+  // Some setting of the helpers gives exactly the original score.
+  claim if succeeds {
+    every on: SpecSet<Switch> {
+      agree_below(switch_count, on, completed(on, result.helpers))
+        and result.score.at(completed(on, result.helpers)) == score.at(on)
+    }
+  }
+
+  check_count(score.polynomial, switch_count)
+  (reduced, helpers) = reducer.reduce(score, switch_count)
+  if reduced.degree() > 2 { panic("every long term has a pair that's counted") }
+
+  prove every on: SpecSet<Switch> {
+    every other: SpecSet<Switch> {
+      if agree_below(switch_count, on, other) { score.at(on) == score.at(other) }
+    }
+  } by {
+    ignores_new_switches(score.polynomial, switch_count, on, other)
+  }
+
+  prove every on: SpecSet<Switch> {
+    agree_below(switch_count, on, completed(on, helpers))
+      and are_right(helpers, completed(on, helpers))
+  } by {
+    completing_is_right(on, helpers, switch_count)
+  }
+
+  Reduction { score: reduced, helpers, first_helper: switch_count }
+}
+
+// The number of switches, both yours and the helpers.
+pub fn Reduction.switch_count(self) -> Size { @first_helper + @helpers.size }
+
+// Returns your setting with the helpers at their best, as a starting point for an optimizer. It
+// ignores any numbers in `on` that aren't yours.
+pub fn Reduction.with_helpers(self, on: [Switch]) -> List<Switch> {
+  var setting = Set.of(@without_helpers(on))
+  for helper in @helpers {
+    if setting.has(helper.first) and setting.has(helper.second) { setting.add(helper.switch) }
+  }
+
+  setting.into_list()
+}
+
+// Returns your own switches from an optimizer's answer, in ascending order.
+pub fn Reduction.without_helpers(self, on: [Switch]) -> List<Switch> {
+  claim every switch: Switch {
+    result.has(switch) == (on.has(switch) and switch < @first_helper)
+  }
+
+  group_of(on.filter(switch => switch < @first_helper))
+}
+
+// For claims: the setting with each helper set from its two switches.
+pub spec fn completed(on: SpecSet<Switch>, helpers: [Helper]) -> SpecSet<Switch> {
+  last = helpers.last() else return on
+  earlier = completed(on, helpers[..helpers.size - 1])
+  with_switch(earlier, last.switch, earlier.has(last.first) and earlier.has(last.second))
+}
+
+proof fn completing_is_right(on: SpecSet<Switch>, helpers: [Helper], first: Int) {
+  require are_numbered(helpers, first)
+  claim agree_below(first, on, completed(on, helpers))
+  claim are_right(helpers, completed(on, helpers))
+
+  if not helpers.is_empty() { completing_is_right(on, helpers[..helpers.size - 1], first) }
+}

@@ -1,0 +1,73 @@
+import scores { Score, Switch, Term, TooLarge }
+import scores/pairs { Helper, reduce }
+import ./model { SmallTerm, few, numbers, plain_value, random_terms, settings, subsets }
+import ./model { term, terms_of }
+
+// Tries every setting of the switches and the helpers.
+fn check_reduction(terms: [Term]) {
+  reduction = reduce(Score.of(terms), few)
+  reduced = reduction.score.terms()
+  expect reduced.all(each => each.switches.size <= 2)
+  expect reduction.score.switches().all(switch => switch < reduction.switch_count())
+  expect reduce(Score.of(terms.reversed()), few) == reduction
+
+  helper_settings = subsets(numbers(few, reduction.switch_count()))
+  for on in settings() {
+    original = plain_value(terms, on)
+    as_good = helper_settings.filter(helpers => plain_value(reduced, on + helpers) <= original)
+    best = reduction.with_helpers(on)
+    expect as_good.map(helpers => on + helpers) == [best]
+    expect plain_value(reduced, best) == original and reduction.without_helpers(best) == on
+  }
+}
+
+test "just one setting of the helpers is best, and it gives the original score" (
+  small: List<SmallTerm>,
+) {
+  check_reduction(terms_of(small))
+}
+
+test "the same holds where many terms overlap" (seed: u64) {
+  check_reduction(random_terms(seed, few, 12, 8))
+}
+
+test "terms that are longer than the search for pairs are reduced too" (seed: u64) {
+  terms = random_terms(seed, 30, 8, 60)
+  reduction = reduce(Score.of(terms), 30)
+  expect reduction.score.degree() <= 2
+  for on in terms.map(each => each.switches) {
+    best = reduction.with_helpers(on)
+    expect reduction.score.value(best) == plain_value(terms, on)
+    effects = reduction.score.flip_effects(best)
+    expect reduction.helpers.all(helper => effects[helper.switch] > 0)
+  }
+}
+
+test "terms that share a pair share a helper, whose penalty covers the larger side" {
+  reduction = reduce(Score.of([term(2, [0, 1, 2]), term(3, [0, 1, 3]), term(-4, [0, 1, 4])]), 5)
+  expect reduction.helpers == [Helper { switch: 5, first: 0, second: 1, penalty: 6 }]
+  expect "{reduction.score}"
+    == "18*x5 + 6*x0*x1 - 12*x0*x5 - 12*x1*x5 + 2*x2*x5 + 3*x3*x5 - 4*x4*x5"
+}
+
+test "penalties don't grow as helpers are built on helpers" {
+  reduction = reduce(Score.of([term(-7, numbers(0, 100))]), 100)
+  expect reduction.helpers.size == 98 and reduction.helpers.all(helper => helper.penalty == 8)
+}
+
+test "a score that's in pairs already is left as it is" {
+  score = Score.of([term(1, []), term(2, [0]), term(Int.max_value() - 3, [0, 1])])
+  expect reduce(score, 2).score == score and reduce(score, 2).helpers.is_empty()
+  expect reduce(Score.zero(), 0).switch_count() == 0
+}
+
+test "a helper never gets the number of one of the caller's switches" {
+  score = Score.of([term(1, [0, 1, 2])])
+  expect reduce(score, 10).helpers.map(helper => helper.switch) == [10]
+  expect reduce(score, 2) fails :uncounted(2)
+  expect reduce(score, 1 << 56) fails :no_numbers_left
+}
+
+test "penalties that don't fit are refused" {
+  expect reduce(Score.of([term(each(1 << 60, Int.max_value()), [0, 1, 2])]), 3) fails TooLarge {}
+}
