@@ -6,6 +6,7 @@ pub module
 import ./scores { NumberingError, Score, Switch, TooLarge }
 import ./src/groups { group_of }
 import ./src/numbering { agree_below, check_count, ignores_new_switches }
+import ./src/polynomial { share }
 import ./src/reducer { are_numbered, are_right, rises_unless }
 import ./src/substitution { with_switch }
 
@@ -20,6 +21,13 @@ pub type Reduction {
   claim are_numbered(@helpers, @first_helper)
 
 pub Reduction is Equal
+
+// A reduced score as the tables that an optimizer takes, each in ascending order of switch. Most
+// optimizers have no constant, so add it to the value that they report.
+pub data Tables { switch_count: Size, constant: Int, singles: List<Single>, pairs: List<Pair> }
+
+pub data Single { switch: Switch, weight: Int }
+pub data Pair { first: Switch, second: Switch, weight: Int } where first < second
 
 // Your switches are those below `switch_count`, and the helpers are numbered from there. The result
 // is to be minimized, so if you want the highest value, negate the score before you reduce it.
@@ -74,6 +82,27 @@ pub fn reduce(score: Score, switch_count: Size) -> Reduction fails TooLarge | Nu
 // The number of switches, both yours and the helpers.
 pub fn Reduction.switch_count(self) -> Size { @first_helper + @helpers.size }
 
+pub fn Reduction.tables(self) -> Tables {
+  claim every on: SpecSet<Switch> { result.at(on) == @score.at(on) }
+
+  terms = @score.terms()
+  var tables = Tables { switch_count: @switch_count(), constant: 0, singles: [], pairs: [] }
+  for at, term in terms {
+    invariant every on: SpecSet<Switch> {
+      tables.at(on) == terms[..at].sum(each => share(each.switches, each.weight, on))
+    }
+
+    match term.switches {
+      [] => tables.constant += term.weight
+      [switch] => tables.singles.push(Single { switch, weight: term.weight })
+      [first, second] => tables.pairs.push(Pair { first, second, weight: term.weight })
+      else => panic("a reduced score has no longer terms")
+    }
+  }
+
+  tables
+}
+
 // Returns your setting with the helpers at their best, as a starting point for an optimizer. It
 // ignores any numbers in `on` that aren't yours.
 pub fn Reduction.with_helpers(self, on: [Switch]) -> List<Switch> {
@@ -92,6 +121,13 @@ pub fn Reduction.without_helpers(self, on: [Switch]) -> List<Switch> {
   }
 
   group_of(on.filter(switch => switch < @first_helper))
+}
+
+// For claims: the value that an optimizer works out from the tables.
+pub spec fn Tables.at(self, on: SpecSet<Switch>) -> Int {
+  @constant
+    + @singles.sum(single => if on.has(single.switch) { single.weight } else { 0 })
+    + @pairs.sum(pair => if on.has(pair.first) and on.has(pair.second) { pair.weight } else { 0 })
 }
 
 // For claims: the setting with each helper set from its two switches.

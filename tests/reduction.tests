@@ -1,5 +1,5 @@
 import scores { Score, Switch, Term, TooLarge }
-import scores/pairs { Helper, reduce }
+import scores/pairs { Helper, Pair, Single, Tables, reduce }
 import ./model { SmallTerm, few, numbers, plain_value, random_terms, settings, subsets }
 import ./model { term, terms_of }
 
@@ -70,4 +70,19 @@ test "a helper never gets the number of one of the caller's switches" {
 
 test "penalties that don't fit are refused" {
   expect reduce(Score.of([term(each(1 << 60, Int.max_value()), [0, 1, 2])]), 3) fails TooLarge {}
+}
+
+test "the tables have the reduced score's terms" {
+  reduction = reduce(Score.of([term(4, []), term(-1, [0, 1, 2]), term(5, [1])]), 3)
+  expect reduction.tables() == Tables {
+    switch_count: 4,
+    constant: 4,
+    singles: [Single { switch: 1, weight: 5 }, Single { switch: 3, weight: 6 }],
+    pairs: [
+      Pair { first: 0, second: 1, weight: 2 },
+      Pair { first: 0, second: 3, weight: -4 },
+      Pair { first: 1, second: 3, weight: -4 },
+      Pair { first: 2, second: 3, weight: -1 },
+    ],
+  }
 }
