@@ -13,7 +13,7 @@ type Fixer {
   groups: List<List<Switch>>,
   // The positions in `groups` that had each switch at the start.
   positions: Map<Switch, List<Size>>,
-  pending: Deque<Switch>,
+  pending: Worklist,
 }
   claim every group in @groups { is_group(group) }
   claim every group, _ in @ranges.polynomial.weights { @groups.has(group) }
@@ -21,11 +21,14 @@ type Fixer {
     every switch in group { is_listed(@positions, switch, at) }
   }
 
+// A switch waits only once, or fixing a long term would queue the square of its length.
+type Worklist { order: Deque<Switch> = Deque(), waiting: Set<Switch> = Set() }
+
 pub fn evident_settings(score: Score) -> Map<Switch, Bool> {
   claim every on: SpecSet<Switch> { score.at(overridden(on, result)) <= score.at(on) }
 
   var fixer = Fixer(score), fixed = Map<Switch, Bool>()
-  while fixer.pending.pop_front() is some(switch) {
+  while fixer.pending.next() is some(switch) {
     invariant every on: SpecSet<Switch> {
       fixer.at(on) == score.at(overridden(on, fixed)) and fixer.at(on) <= score.at(on)
     }
@@ -55,7 +58,7 @@ fn Fixer.new(score: Score) -> Fixer {
   claim every on: SpecSet<Switch> { result.at(on) == score.at(on) }
 
   terms = score.terms()
-  var fixer = Fixer { ranges: EffectRanges(), groups: [], positions: Map(), pending: Deque() }
+  var fixer = Fixer { ranges: EffectRanges(), groups: [], positions: Map(), pending: Worklist {} }
   for at, term in terms {
     invariant every on: SpecSet<Switch> {
       fixer.at(on) == terms[..at].sum(each => share(each.switches, each.weight, on))
@@ -74,7 +77,7 @@ fn Fixer.add_term(edit self, group: List<Switch>, weight: Int) {
   list_position(edit @positions, group, @groups.size)
   @groups.push(group)
   @ranges.add_term(group, weight)
-  queue(edit @pending, group)
+  @pending.add(group)
 }
 
 fn Fixer.fix(edit self, switch: Switch, is_on: Bool) {
@@ -110,7 +113,7 @@ fn Fixer.fix_in_term(edit self, at: Size, switch: Switch, is_on: Bool) {
   @ranges.add_term(group, -weight)
   @groups[at] = if is_on { group.filter(other => other != switch) } else { [] }
   if is_on { @ranges.add_term(@groups[at], weight) }
-  queue(edit @pending, group)
+  @pending.add(group)
 }
 
 fn list_position(edit positions: Map<Switch, List<Size>>, group: [Switch], at: Size) {
@@ -122,8 +125,16 @@ fn list_position(edit positions: Map<Switch, List<Size>>, group: [Switch], at: S
   for switch in group { positions.get_or_insert(switch, []).push(at) }
 }
 
-fn queue(edit pending: Deque<Switch>, group: [Switch]) {
-  for switch in group { pending.push_back(switch) }
+fn Worklist.add(edit self, group: [Switch]) {
+  for switch in group {
+    if @waiting.add(switch) { @order.push_back(switch) }
+  }
+}
+
+fn Worklist.next(edit self) -> Switch? {
+  switch = try @order.pop_front()
+  @waiting.swap_remove(switch)
+  switch
 }
 
 spec fn Fixer.at(self, on: SpecSet<Switch>) -> Int { @ranges.polynomial.at(on) }
