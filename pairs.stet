@@ -106,12 +106,24 @@ pub fn Reduction.tables(self) -> Tables {
 // Returns your setting with the helpers at their best, as a starting point for an optimizer. It
 // ignores any numbers in `on` that aren't yours.
 pub fn Reduction.with_helpers(self, on: [Switch]) -> List<Switch> {
+  claim agree_below(@first_helper, SpecSet.of(on), SpecSet.of(result))
+  claim are_right(@helpers, SpecSet.of(result))
+
   var setting = Set.of(@without_helpers(on))
-  for helper in @helpers {
+  for at, helper in @helpers {
+    invariant every switch: Switch {
+      if switch < @first_helper { setting.has(switch) == on.has(switch) }
+    }
+
+    invariant every switch in setting { switch < @first_helper + at }
+    invariant every earlier in @helpers[..at] {
+      setting.has(earlier.switch) == (setting.has(earlier.first) and setting.has(earlier.second))
+    }
+
     if setting.has(helper.first) and setting.has(helper.second) { setting.add(helper.switch) }
   }
 
-  setting.into_list()
+  setting.keys()
 }
 
 // Returns your own switches from an optimizer's answer, in ascending order.

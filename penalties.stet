@@ -107,6 +107,10 @@ pub fn at_most(amount: Score, limit: Int, edit switch_count: Size) -> Score
     }
   }
 
+  claim if succeeds {
+    switch_count >= old switch_count and stays_below(result, switch_count)
+  }
+
   claim if fails { switch_count == old switch_count }
 
   check_count(amount.polynomial, switch_count)
@@ -129,6 +133,15 @@ pub fn at_most(amount: Score, limit: Int, edit switch_count: Size) -> Score
     prove penalty.at(filled) == 0
   }
 
+  prove every a: SpecSet<Switch> {
+    every b: SpecSet<Switch> {
+      if agree_below(new_count, a, b) { penalty.at(a) == penalty.at(b) }
+    }
+  } by {
+    ignores_new_switches(amount.polynomial, switch_count, a, b)
+    prove slack.slack_at(steps, a) == slack.slack_at(steps, b)
+  }
+
   switch_count = new_count
   penalty
 }
@@ -146,6 +159,10 @@ pub fn at_least(amount: Score, limit: Int, edit switch_count: Size) -> Score
     every on: SpecSet<Switch> {
       if amount.at(on) >= limit { can_be_free(result, on, old switch_count) }
     }
+  }
+
+  claim if succeeds {
+    switch_count >= old switch_count and stays_below(result, switch_count)
   }
 
   claim if fails { switch_count == old switch_count }
@@ -181,6 +198,15 @@ pub spec fn charges_unless(cost: Int, is_kept: Bool) -> Bool {
 pub spec fn can_be_free(penalty: Score, on: SpecSet<Switch>, first_slack: Int) -> Bool {
   any filled: SpecSet<Switch> {
     agree_below(first_slack, on, filled) and penalty.at(filled) == 0
+  }
+}
+
+// The penalty doesn't depend on the switches that are numbered later, such as another's slack.
+pub spec fn stays_below(penalty: Score, switch_count: Int) -> Bool {
+  every a: SpecSet<Switch> {
+    every b: SpecSet<Switch> {
+      if agree_below(switch_count, a, b) { penalty.at(a) == penalty.at(b) }
+    }
   }
 }
 

@@ -12,6 +12,8 @@ pub fn steps(total: Int, edit switch_count: Size) -> List<Step> fails NumberingE
     has_no_gaps(result, old switch_count) and reach(result) == max(total, 0)
   }
 
+  claim if succeeds { switch_count == old switch_count + result.size }
+
   var made = List<Step>(), covered = 0
   while covered < total {
     invariant has_no_gaps(made, old switch_count) and covered == reach(made) <= max(total, 0)
