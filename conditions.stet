@@ -127,13 +127,7 @@ pub fn all_of(parts: [Condition]) -> Condition fails TooLarge {
   }
 
   var all = constant(true)
-  for at, part in parts {
-    invariant every on: SpecSet<Switch> {
-      all.holds_at(on) == every earlier in parts[..at] { earlier.holds_at(on) }
-    }
-
-    all = both(all, part)
-  }
+  for part in parts { all = both(all, part) }
 
   all
 }
@@ -147,13 +141,7 @@ pub fn any_of(parts: [Condition]) -> Condition fails TooLarge {
   }
 
   var found = constant(false)
-  for at, part in parts {
-    invariant every on: SpecSet<Switch> {
-      found.holds_at(on) == any earlier in parts[..at] { earlier.holds_at(on) }
-    }
-
-    found = either(found, part)
-  }
+  for part in parts { found = either(found, part) }
 
   found
 }

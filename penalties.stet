@@ -123,14 +123,10 @@ pub fn at_most(amount: Score, limit: Int, edit switch_count: Size) -> Score
   penalty = equal_to(amount.plus(padding), limit)
 
   prove every on: SpecSet<Switch> { padding.at(on) == slack.slack_at(steps, on) }
-  prove every on: SpecSet<Switch> { slack.slack_at(steps, on) >= 0 }
   prove every on: SpecSet<Switch> {
     if amount.at(on) <= limit { can_be_free(penalty, on, switch_count) }
   } by {
-    filled = slack.filled(on, steps, limit - amount.at(on))
     slack.fills_exactly(on, steps, switch_count, limit - amount.at(on))
-    ignores_new_switches(amount.polynomial, switch_count, on, filled)
-    prove penalty.at(filled) == 0
   }
 
   prove every a: SpecSet<Switch> {

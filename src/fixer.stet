@@ -89,6 +89,7 @@ fn Fixer.fix(edit self, switch: Switch, is_on: Bool) {
       if group.has(switch) { positions[done..].has(other) }
     }
 
+    // Each rewrite leaves the value alone wherever the switch is as it's being fixed.
     invariant every on: SpecSet<Switch> {
       @at(with_switch(on, switch, is_on)) == (old self).at(with_switch(on, switch, is_on))
     }

@@ -59,7 +59,6 @@ pub fn Polynomial.add_scaled(edit self, other: Polynomial, factor: i128) {
     }
 
     @add_term(group, factor * weight)
-    proof size_of_product(factor, weight)
     spec done += size_of(weight)
   }
 }
@@ -82,7 +81,6 @@ pub fn Polynomial.add_product(edit self, group: [Switch], factor: i128, other: P
     }
 
     @add_term(union(group, switches), factor * weight)
-    proof size_of_product(factor, weight)
     spec done += size_of(weight)
   }
 }
@@ -126,9 +124,6 @@ pub fn Polynomial.bounds(self) -> (i128, i128) {
   var low: i128 = 0, high: i128 = 0
   for group, weight in @weights {
     invariant low - magnitude_of(_rest.entry_list()) >= -@magnitude
-    invariant every on: SpecSet<Switch> {
-      low <= @at(on) - value_of(_rest.entry_list(), on) <= high
-    }
 
     if group.is_empty() or weight < 0 { low += weight }
     if group.is_empty() or weight > 0 { high += weight }
@@ -136,8 +131,6 @@ pub fn Polynomial.bounds(self) -> (i128, i128) {
 
   (low, high)
 }
-
-proof fn size_of_product(a: Int, b: Int) { claim size_of(a * b) == size_of(a) * size_of(b) }
 
 // The order in which a setting has its switches doesn't matter.
 pub proof fn same_value(polynomial: Polynomial, a: SpecSet<Switch>, b: SpecSet<Switch>) {

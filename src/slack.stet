@@ -16,8 +16,8 @@ pub fn steps(total: Int, edit switch_count: Size) -> List<Step> fails NumberingE
 
   var made = List<Step>(), covered = 0
   while covered < total {
+    // The switches so far can add up to any number from 0 to `covered`.
     invariant has_no_gaps(made, old switch_count) and covered == reach(made) <= max(total, 0)
-    invariant switch_count == old switch_count + made.size
 
     weight = min(covered + 1, total - covered)
     made.push(Step { switch: new_switch(edit switch_count), weight })
@@ -60,7 +60,5 @@ pub proof fn fills_exactly(on: SpecSet<Switch>, steps: [Step], first: Int, value
   last = steps.last() else return
   earlier = steps[..steps.size - 1]
   rest = if value > reach(earlier) { value - last.weight } else { value }
-  prove every at in 0..earlier.size { earlier[..at] == steps[..at] }
   fills_exactly(on, earlier, first, rest)
-  prove slack_at(earlier, filled(on, steps, value)) == slack_at(earlier, filled(on, earlier, rest))
 }

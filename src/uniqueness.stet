@@ -17,8 +17,6 @@ pub proof fn values_decide_terms(a: Polynomial, b: Polynomial) {
     same_weight(a, b, group)
   }
 
-  prove a.weights == b.weights
-
   permutation_of_equal_maps(a.weights, b.weights)
 }
 
@@ -67,8 +65,6 @@ proof fn value_at_group(polynomial: Polynomial, group: List<Switch>) {
       term => share(term.key, term.value, on),
       term => share_within(term, group),
     )
-  } else {
-    sum_same(terms, term => share(term.key, term.value, on), term => share_within(term, group))
   }
 }
 
@@ -88,7 +84,6 @@ proof fn same_sums(left: [Entry], right: [Entry], group: [Switch]) {
   last = left.last() else return
   if right.find(last) is some(at) {
     same_sums(left[..left.size - 1], right.without(at), group)
-    sum_without(right, at, term => share_within(term, group))
   } else {
     same_sums(left[..left.size - 1], right, group)
   }
@@ -100,7 +95,6 @@ proof fn part_is_smaller(part: [Switch], whole: [Switch]) {
   decreases whole.size
 
   last = part.last() else return
-  prove whole.has(last)
   if last == whole[whole.size - 1] {
     part_is_smaller(part[..part.size - 1], whole[..whole.size - 1])
   } else {
