@@ -114,7 +114,7 @@ fn Score.checked(take polynomial: Polynomial) -> Score fails TooLarge {
   Score { polynomial }
 }
 
-// Adds to the score in place, which takes time in proportion to `other` alone.
+// Adds in place. That takes time in proportion to `other` alone, unless the sum is near the limit.
 pub fn Score.add(edit self, other: Score) fails TooLarge {
   claim if succeeds {
     every on: SpecSet<Switch> { @at(on) == (old self).at(on) + other.at(on) }

@@ -3,7 +3,7 @@
 
 import ../scores { Score }
 import ./effect_ranges { EffectRanges }
-import ./groups { Switch, is_all_on, is_group }
+import ./groups { Switch, is_group }
 import ./polynomial { same_value, share }
 import ./substitution { overridden, with_switch }
 

@@ -1,6 +1,6 @@
 // What flipping a switch does to a polynomial's value.
 
-import ./groups { Switch, is_all_on, is_group }
+import ./groups { Switch, is_group }
 import ./polynomial { Entry, Polynomial, share, value_of }
 
 pub spec fn flipped(on: SpecSet<Switch>, switch: Switch) -> SpecSet<Switch> {

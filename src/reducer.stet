@@ -2,7 +2,7 @@
 // both, and adds a penalty for setting the helper to anything but their product.
 
 import ../scores { NumberingError, Score, Term, TooLarge }
-import ./groups { Switch, group_of, is_all_on }
+import ./groups { Switch }
 import ./numbering { new_switch }
 import ./pair_counts { PairCounts }
 import ./polynomial { share }

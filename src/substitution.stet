@@ -1,7 +1,7 @@
 // Replaces switches in a polynomial, by fixed settings or by other polynomials.
 
-import ./groups { Switch, is_all_on, is_group }
-import ./polynomial { Polynomial, magnitude_of, share, size_of, value_of }
+import ./groups { Switch }
+import ./polynomial { Polynomial, magnitude_of, value_of }
 
 // The setting that has these switches as they're fixed, and the others as they were.
 pub spec fn overridden(on: SpecSet<Switch>, fixed: Map<Switch, Bool>) -> SpecSet<Switch> {

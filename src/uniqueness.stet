@@ -2,8 +2,8 @@
 // The value is then that group's weight, plus the weights of smaller groups, which agree by
 // induction.
 
-import ./groups { Switch, is_all_on, is_group }
-import ./polynomial { Entry, Polynomial, share, value_of }
+import ./groups { Switch, is_group }
+import ./polynomial { Entry, Polynomial, share }
 
 pub proof fn values_decide_terms(a: Polynomial, b: Polynomial) {
   require every on: SpecSet<Switch> { a.at(on) == b.at(on) }

@@ -1,4 +1,4 @@
-import scores { Score, Switch, Term, TooLarge }
+import scores { Score, Term, TooLarge }
 import scores/pairs { Helper, Pair, Single, Tables, reduce }
 import ./model { SmallTerm, few, numbers, plain_value, random_terms, settings, subsets }
 import ./model { term, terms_of }
