@@ -1,6 +1,8 @@
+import ./groups { group_of }
+
 fn ranges_of(terms: [(List<Switch>, Int)]) -> EffectRanges {
   var ranges = EffectRanges()
-  for (group, weight) in terms { ranges.add_term(group, weight) }
+  for (group, weight) in terms { ranges.add_term(group_of(group), weight) }
   ranges
 }
 
