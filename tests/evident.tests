@@ -1,6 +1,7 @@
 import scores { Score, Term }
 import scores/fixing { fix_evident }
 import ./model { SmallTerm, few, plain_value, random_terms, settings, term, terms_of }
+import ./wide { WideTerm, terms_that_fit, wide_terms }
 
 fn check_fixing(terms: [Term], switch_count: Size) {
   score = Score.of(terms)
@@ -30,6 +31,10 @@ test "fixing keeps an optimum, and leaves nothing evident" (small: List<SmallTer
 
 test "the same holds where many terms overlap" (seed: u64) {
   check_fixing(random_terms(seed, 6, 20, 4), 6)
+}
+
+test "the same holds for large weights" (wide: List<WideTerm>) {
+  check_fixing(terms_that_fit(wide_terms(wide)), few)
 }
 
 test "when two switches tie, they aren't both fixed on" {
