@@ -45,7 +45,7 @@ pub fn equal_to(amount: Score, target: Int) -> Score fails TooLarge {
     }
   }
 
-  gap = amount.minus(Score.constant(target))
+  gap = amount.gap_to(target)
   gap.times(gap)
 }
 
@@ -120,7 +120,9 @@ pub fn at_most(amount: Score, limit: Int, edit switch_count: Size) -> Score
   var new_count = switch_count
   steps = slack.steps(max(limit, bounds.low) - bounds.low, edit new_count)
   padding = Score.of(steps.map(step => Term { weight: step.weight, switches: [step.switch] }))
-  penalty = equal_to(amount.plus(padding), limit)
+
+  // The limit comes off first, since the padding might not fit beside a large constant.
+  penalty = equal_to(amount.gap_to(limit).plus(padding), 0)
 
   prove every on: SpecSet<Switch> { padding.at(on) == slack.slack_at(steps, on) }
   prove every on: SpecSet<Switch> {

@@ -151,6 +151,17 @@ pub fn Score.minus(take self, other: Score) -> Score fails TooLarge {
   @plus(other.negated())
 }
 
+// Subtracts a number, which may be the least Int, though no constant score can be.
+internal fn Score.gap_to(self, target: Int) -> Score fails TooLarge {
+  claim if succeeds {
+    every on: SpecSet<Switch> { result.at(on) == @at(on) - target }
+  }
+
+  var gap = copy @polynomial
+  gap.add_term([], -i128(target))
+  Score.checked(gap)
+}
+
 // The lowest value of the result is at the settings where this score is highest.
 pub fn Score.negated(self) -> Score {
   claim every on: SpecSet<Switch> { result.at(on) == -@at(on) }

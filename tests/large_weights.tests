@@ -1,10 +1,11 @@
 // Each call has to give the exact answer if that fits in a score, and otherwise fail with TooLarge.
 
-import scores { Score, Switch }
-import scores/penalties { strict_weight }
+import scores { Score, Switch, Term }
+import scores/penalties { at_least, at_most, equal_to, strict_weight }
 import ./logic { Formula, condition_of, is_true }
-import ./model { FewSwitch, few, settings, with_switch }
-import ./wide { WideTerm, WideWeight, outcome, terms_for, terms_that_fit, wide_terms, wide_value }
+import ./model { FewSwitch, SmallTerm, SmallWeight, few, settings, term, terms_of, with_switch }
+import ./wide { WideTerm, WideWeight, nearest_int, outcome, square, terms_for, terms_that_fit }
+import ./wide { wide_terms, wide_value }
 
 test "terms are refused only if their sum doesn't fit" (wide: List<WideTerm>) {
   terms = wide_terms(wide)
@@ -71,4 +72,56 @@ test "the strict weight is 1 more than the sizes of the terms that can change" (
   spread = score.terms().sum(each => if each.switches.is_empty() { 0 } else { each.weight.abs() })
   weight: Int? = strict_weight(score) catch _ { none }
   expect weight == spread.checked_add(1)
+}
+
+// A constant of any size, with a few small terms, and a target that's near it.
+data Nearby { constant: WideWeight, small: List<SmallTerm>, distance: SmallWeight }
+  where small.size <= 3
+
+fn Nearby.terms(self) -> List<Term> {
+  terms_that_fit([term(max(@constant.value(), -Int.max_value()), [])] + terms_of(@small))
+}
+
+fn Nearby.target(self) -> Int { nearest_int(i128(@constant.value()) + @distance) }
+
+fn check_target(terms: [Term], target: Int) {
+  amount = Score.of(terms)
+  expect outcome(() => equal_to(amount, target))
+    == terms_for(on => square(wide_value(terms, on) - target))
+}
+
+test "a target is refused only if its penalty doesn't fit" (
+  wide: List<WideTerm>,
+  target: WideWeight,
+  nearby: Nearby,
+) {
+  check_target(terms_that_fit(wide_terms(wide)), target.value())
+  check_target(nearby.terms(), nearby.target())
+}
+
+test "a limit's penalty stays the same when the amount and the limit move together" (
+  nearby: Nearby,
+) {
+  (terms, limit) = (nearby.terms(), nearby.target())
+  constant = terms[0].weight
+  (amount, moved) = (Score.of(terms), Score.of(terms[1..]))
+  var count: Size = few, moved_count: Size = few
+  expect at_most(amount, limit, edit count) == at_most(moved, limit - constant, edit moved_count)
+  expect at_least(amount, limit, edit count) == at_least(moved, limit - constant, edit moved_count)
+  expect count == moved_count
+}
+
+test "the least Int can be a target or a limit" {
+  (amount, least) = (Score.constant(-Int.max_value()), Int.min_value())
+  var switch_count: Size = 0
+  expect equal_to(amount, least) == Score.constant(1)
+  expect at_most(amount, least, edit switch_count) == Score.constant(1)
+}
+
+test "a limit's slack needn't fit beside the amount's constant" {
+  constant = Int.max_value() - 2
+  amount = Score.of([term(constant, []), term(1, [0]), term(1, [1])])
+  var switch_count: Size = 2
+  expect "{at_most(amount, constant + 1, edit switch_count)}"
+    == "1 - x0 - x1 - x2 + 2*x0*x1 + 2*x0*x2 + 2*x1*x2"
 }
