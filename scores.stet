@@ -106,7 +106,7 @@ pub fn Score.of(terms: [Term]) -> Score fails TooLarge {
   Score.checked(total)
 }
 
-fn Score.checked(take polynomial: Polynomial) -> Score fails TooLarge {
+internal fn Score.checked(take polynomial: Polynomial) -> Score fails TooLarge {
   claim if succeeds { identical(result.polynomial, old polynomial) }
   claim fails == ((old polynomial).magnitude > Int.max_value())
 

@@ -2,10 +2,10 @@
 // both, and adds a penalty for setting the helper to anything but their product.
 
 import ../scores { NumberingError, Score, Term, TooLarge }
-import ./groups { Switch }
+import ./groups { Switch, group_of }
 import ./numbering { new_switch }
 import ./pair_counts { PairCounts }
-import ./polynomial { share }
+import ./polynomial { Polynomial, share }
 
 // A helper is right when it's on exactly if both of its switches are. A wrong one costs at least
 // the penalty, which is more than the terms that it's in could gain.
@@ -41,11 +41,12 @@ pub fn reduce(score: Score, switch_count: Size) -> (Score, List<Helper>)
   var terms = score.terms(), counts = PairCounts()
   for at, term in terms { counts.add(term.switches, at) }
 
-  var helpers = List<Helper>(), penalties = Score.zero(), new_count = switch_count
+  // Only the finished score has to fit, since a penalty may cancel some of the other terms.
+  var helpers = List<Helper>(), reduced = Polynomial(), new_count = switch_count
   while counts.next_pair() is some(((first, second), positions)) {
     invariant are_numbered(helpers, switch_count) and new_count == switch_count + helpers.size
     invariant every on: SpecSet<Switch> {
-      rises_unless(are_right(helpers, on), score.at(on), total(terms, on) + penalties.at(on))
+      rises_unless(are_right(helpers, on), score.at(on), total(terms, on) + reduced.at(on))
     }
 
     switch = new_switch(edit new_count)
@@ -57,11 +58,12 @@ pub fn reduce(score: Score, switch_count: Size) -> (Score, List<Helper>)
       penalty: most_gained.checked_add(1) else fail TooLarge {},
     }
 
-    penalties.add(penalty_for(helper))
+    add_penalty(edit reduced, helper)
     helpers.push(helper)
   }
 
-  (Score.of(terms).plus(penalties), helpers)
+  add_terms(edit reduced, terms)
+  (Score.checked(reduced), helpers)
 }
 
 // Returns the most that the terms could fall by if the helper were wrong. One that's wrongly on can
@@ -109,20 +111,33 @@ fn replace_pair(
 }
 
 // For a helper h of a and b, ab - 2ah - 2bh + 3h is 0 if h is right, and otherwise 1 or 3.
-fn penalty_for(helper: Helper) -> Score fails TooLarge {
+fn add_penalty(edit reduced: Polynomial, helper: Helper) {
   proved require helper.penalty >= 0
-  claim if succeeds {
-    every on: SpecSet<Switch> {
-      if helper.is_right(on) { result.at(on) == 0 } else { result.at(on) >= helper.penalty }
+  claim every on: SpecSet<Switch> {
+    if helper.is_right(on) {
+      reduced.at(on) == (old reduced).at(on)
+    } else {
+      reduced.at(on) >= (old reduced).at(on) + helper.penalty
     }
   }
 
-  Score.of([
-    Term { weight: 1, switches: [helper.first, helper.second] },
-    Term { weight: -2, switches: [helper.first, helper.switch] },
-    Term { weight: -2, switches: [helper.second, helper.switch] },
-    Term { weight: 3, switches: [helper.switch] },
-  ]).scaled(helper.penalty)
+  penalty = i128(helper.penalty)
+  reduced.add_term([helper.first, helper.second], penalty)
+  reduced.add_term([helper.first, helper.switch], -2 * penalty)
+  reduced.add_term([helper.second, helper.switch], -2 * penalty)
+  reduced.add_term([helper.switch], 3 * penalty)
+}
+
+fn add_terms(edit reduced: Polynomial, terms: [Term]) {
+  claim every on: SpecSet<Switch> { reduced.at(on) == (old reduced).at(on) + total(terms, on) }
+
+  for at, term in terms {
+    invariant every on: SpecSet<Switch> {
+      reduced.at(on) == (old reduced).at(on) + total(terms[..at], on)
+    }
+
+    reduced.add_term(group_of(term.switches), term.weight)
+  }
 }
 
 spec fn total(terms: [Term], on: SpecSet<Switch>) -> Int {

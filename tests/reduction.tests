@@ -1,7 +1,8 @@
-import scores { Score, Term, TooLarge }
+import scores { Score, Switch, Term, TooLarge }
 import scores/pairs { Helper, Pair, Single, Tables, reduce }
 import ./model { SmallTerm, few, numbers, plain_value, random_terms, settings, subsets }
 import ./model { term, terms_of }
+import ./wide { WideTerm, terms_that_fit, wide_terms }
 
 // Tries every setting of the switches and the helpers.
 fn check_reduction(terms: [Term]) {
@@ -70,6 +71,49 @@ test "a helper never gets the number of one of the caller's switches" {
 
 test "penalties that don't fit are refused" {
   expect reduce(Score.of([term(each(1 << 60, Int.max_value()), [0, 1, 2])]), 3) fails TooLarge {}
+}
+
+// Redoes a reduction in 128 bits, with these helpers' pairs. Returns none if it's too large.
+fn plain_reduction(original: [Term], helpers: [Helper]) -> Score? {
+  var terms = original.map(each => (each.switches, i128(each.weight)))
+  for Helper { switch, first, second, .. } in helpers {
+    var positive: i128 = 0, negative: i128 = 0
+    for edit each in terms {
+      if each.0.size <= 2 or not each.0.has(first) or not each.0.has(second) { continue }
+      each.0 = each.0.filter(other => other != first and other != second) + [switch]
+      if each.1 > 0 { positive += each.1 } else { negative -= each.1 }
+    }
+
+    penalty = max(positive, negative) + 1
+    terms.extend([([first, second], penalty), ([switch], 3 * penalty)])
+    terms.extend([([first, switch], -2 * penalty), ([second, switch], -2 * penalty)])
+  }
+
+  var merged = Map<List<Switch>, i128>(), size: i128 = 0
+  for (switches, weight) in terms { merged.get_or_insert(switches, 0) += weight }
+  for _, weight in merged { size += weight.abs() }
+  if size > Int.max_value() { return none }
+  Score.of(merged.map((switches, weight) => term(Int(weight), switches)))
+}
+
+test "a score is refused only if its reduction doesn't fit" (wide: List<WideTerm>) {
+  score = Score.of(terms_that_fit(wide_terms(wide)))
+
+  // The choice of pairs doesn't depend on the weights.
+  helpers = reduce(Score.of(score.terms().map(each => term(1, each.switches))), few).helpers
+  reduced: Score? = reduce(score, few).score catch TooLarge(_) { none }
+  expect reduced == plain_reduction(score.terms(), helpers)
+}
+
+test "a penalty that's too large by itself is accepted if enough of it cancels" {
+  penalty = 1 << 60
+  reduction = reduce(Score.of([term(penalty - 1, [0, 1, 2]), term(-penalty, [0, 1])]), 3)
+  expect reduction.score.terms() == [
+    term(3 * penalty, [3]),
+    term(-2 * penalty, [0, 3]),
+    term(-2 * penalty, [1, 3]),
+    term(penalty - 1, [2, 3]),
+  ]
 }
 
 test "the tables have the reduced score's terms" {
