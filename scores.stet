@@ -3,6 +3,8 @@
 
 pub module
 
+must not panic
+
 import ./conditions { Condition }
 import ./src/flips { flipped }
 import ./src/groups { group_of }
@@ -79,7 +81,12 @@ pub fn Score.weighted(weights: [(Switch, Int)]) -> Score fails TooLarge {
   }
 
   var total = Polynomial()
-  for (switch, weight) in weights { total.add_term([switch], weight) }
+  for at, (switch, weight) in weights {
+    invariant total.magnitude <= at * (1 << 63)
+
+    total.add_term([switch], weight)
+  }
+
   Score.checked(total)
 }
 
@@ -95,6 +102,7 @@ pub fn Score.of(terms: [Term]) -> Score fails TooLarge {
 
   var total = Polynomial()
   for at, term in terms {
+    invariant total.magnitude <= at * (1 << 63)
     invariant total.magnitude <= terms[..at].sum(each => size_of(each.weight))
     invariant every on: SpecSet<Switch> {
       total.at(on) == terms[..at].sum(each => share(each.switches, each.weight, on))
@@ -261,6 +269,7 @@ pub fn Score.terms(self) -> List<Term> {
     result.sum(term => share(term.switches, term.weight, on)) == @at(on)
   }
 
+  claim result.sum(term => size_of(term.weight)) == @magnitude()
   claim every term in result { @polynomial.weights.get(term.switches) == i128(term.weight) }
   claim every group, weight in @polynomial.weights {
     any term in result { term.switches == group and term.weight == weight }

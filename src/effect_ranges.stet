@@ -7,13 +7,14 @@ import ./substitution { with_switch }
 data Range { low: i128 = 0, high: i128 = 0 }
 
 pub type EffectRanges { pub readonly polynomial: Polynomial, ranges: Map<Switch, Range> }
+  claim @polynomial.magnitude <= Int.max_value()
   claim every switch: Switch {
     range_of(@ranges, switch).low == least_effect(@polynomial.weights.entry_list(), switch)
       and range_of(@ranges, switch).high == most_effect(@polynomial.weights.entry_list(), switch)
   }
 
 pub fn EffectRanges.new() -> EffectRanges {
-  claim result.polynomial.weights.is_empty()
+  claim result.polynomial.weights.is_empty() and result.polynomial.magnitude == 0
 
   EffectRanges { polynomial: Polynomial(), ranges: Map() }
 }
@@ -44,7 +45,8 @@ pub fn EffectRanges.evident_setting(self, switch: Switch) -> Bool? {
 }
 
 pub fn EffectRanges.add_term(edit self, group: List<Switch>, weight: i128) {
-  proved require is_group(group)
+  proved require is_group(group), @polynomial.magnitude_after(group, weight) <= Int.max_value()
+  claim @polynomial.magnitude == (old @polynomial).magnitude_after(group, weight)
   claim every on: SpecSet<Switch> {
     @polynomial.at(on) == (old @polynomial).at(on) + share(group, weight, on)
   }

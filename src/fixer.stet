@@ -4,7 +4,7 @@
 import ../scores { Score }
 import ./effect_ranges { EffectRanges }
 import ./groups { Switch, is_group }
-import ./polynomial { same_value, share }
+import ./polynomial { same_value, share, size_of }
 import ./substitution { overridden, with_switch }
 
 type Fixer {
@@ -60,6 +60,7 @@ fn Fixer.new(score: Score) -> Fixer {
   terms = score.terms()
   var fixer = Fixer { ranges: EffectRanges(), groups: [], positions: Map(), pending: Worklist {} }
   for at, term in terms {
+    invariant fixer.magnitude() <= terms[..at].sum(each => size_of(each.weight))
     invariant every on: SpecSet<Switch> {
       fixer.at(on) == terms[..at].sum(each => share(each.switches, each.weight, on))
     }
@@ -71,7 +72,8 @@ fn Fixer.new(score: Score) -> Fixer {
 }
 
 fn Fixer.add_term(edit self, group: List<Switch>, weight: Int) {
-  proved require is_group(group)
+  proved require is_group(group), @magnitude() + size_of(weight) <= Int.max_value()
+  claim @magnitude() <= (old self).magnitude() + size_of(weight)
   claim every on: SpecSet<Switch> { @at(on) == (old self).at(on) + share(group, weight, on) }
 
   list_position(edit @positions, group, @groups.size)
@@ -139,6 +141,8 @@ fn Worklist.next(edit self) -> Switch? {
 }
 
 spec fn Fixer.at(self, on: SpecSet<Switch>) -> Int { @ranges.polynomial.at(on) }
+
+spec fn Fixer.magnitude(self) -> Int { @ranges.polynomial.magnitude }
 
 spec fn is_listed(positions: Map<Switch, List<Size>>, switch: Switch, at: Int) -> Bool {
   positions.get(switch) is some(list) and any each in list { each == at }

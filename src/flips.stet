@@ -1,7 +1,7 @@
 // What flipping a switch does to a polynomial's value.
 
 import ./groups { Switch, is_group }
-import ./polynomial { Entry, Polynomial, share, value_of }
+import ./polynomial { Entry, Polynomial, magnitude_of, share, size_of, value_of }
 
 pub spec fn flipped(on: SpecSet<Switch>, switch: Switch) -> SpecSet<Switch> {
   if on.has(switch) { on.without(switch) } else { on.with_key(switch) }
@@ -14,10 +14,12 @@ spec fn change(terms: [Entry], switch: Switch, on: SpecSet<Switch>) -> Int {
 pub fn effect(polynomial: Polynomial, switch: Switch, switches_on: [Switch]) -> i128 {
   spec setting = SpecSet.of(switches_on)
   claim result == polynomial.at(flipped(setting, switch)) - polynomial.at(setting)
+  claim size_of(result) <= polynomial.magnitude
 
   on = Set.of(switches_on)
   var total: i128 = 0
   for group, weight in polynomial.weights {
+    invariant size_of(total) + magnitude_of(_rest.entry_list()) <= polynomial.magnitude
     invariant (if on.has(switch) { -total } else { total })
         + change(_rest.entry_list(), switch, setting)
       == change(polynomial.weights.entry_list(), switch, setting)
@@ -32,6 +34,7 @@ pub fn effect(polynomial: Polynomial, switch: Switch, switches_on: [Switch]) -> 
 
 // Adds the effect of flipping each switch to its entry, in one pass over the terms.
 pub fn add_effects(edit effects: Map<Switch, Int>, polynomial: Polynomial, switches_on: [Switch]) {
+  proved require has_room(effects, polynomial.magnitude)
   spec setting = SpecSet.of(switches_on)
   claim every switch: Switch {
     (effects.get(switch) else 0) - ((old effects).get(switch) else 0)
@@ -40,6 +43,7 @@ pub fn add_effects(edit effects: Map<Switch, Int>, polynomial: Polynomial, switc
 
   on = Set.of(switches_on)
   for group, weight in polynomial.weights {
+    invariant has_room(effects, magnitude_of(_rest.entry_list()))
     invariant every switch: Switch {
       (effects.get(switch) else 0)
           - ((old effects).get(switch) else 0)
@@ -56,6 +60,13 @@ pub fn add_effects(edit effects: Map<Switch, Int>, polynomial: Polynomial, switc
   }
 }
 
+// Every effect could change by this much and still be an Int.
+pub spec fn has_room(effects: Map<Switch, Int>, room: Int) -> Bool {
+  room <= Int.max_value() and every switch: Switch {
+    size_of(effects.get(switch) else 0) + room <= Int.max_value()
+  }
+}
+
 spec fn term_change(group: [Switch], weight: Int, switch: Switch, on: Set<Switch>) -> Int {
   is_deciding = group.has(switch) and every other in group { other == switch or on.has(other) }
   if not is_deciding { 0 } else if on.has(switch) { -weight } else { weight }
@@ -64,7 +75,7 @@ spec fn term_change(group: [Switch], weight: Int, switch: Switch, on: Set<Switch
 // A term that counts is lost by flipping any of its switches. One that doesn't is only gained if
 // just one of its switches is off.
 fn add_term_effects(edit effects: Map<Switch, Int>, group: [Switch], weight: Int, on: Set<Switch>) {
-  proved require is_group(group)
+  proved require is_group(group), has_room(effects, size_of(weight))
   claim every switch: Switch {
     (effects.get(switch) else 0) - ((old effects).get(switch) else 0)
       == term_change(group, weight, switch, on)

@@ -33,12 +33,24 @@ pub fn Polynomial.new() -> Polynomial {
   Polynomial { weights: Map(), magnitude: 0 }
 }
 
-pub fn Polynomial.weight(self, group: [Switch]) -> i128 { @weights.get(group) else 0 }
+pub fn Polynomial.weight(self, group: [Switch]) -> i128 {
+  claim result == (@weights.get(group) else 0) and size_of(result) <= @magnitude
+
+  @weights.get(group) else 0
+}
+
+// The magnitude once this term has been added.
+pub spec fn Polynomial.magnitude_after(self, group: List<Switch>, weight: Int) -> Int {
+  before = @weights.get(group) else 0
+  @magnitude - size_of(before) + size_of(before + weight)
+}
 
 pub fn Polynomial.add_term(edit self, take group: List<Switch>, weight: i128) {
   proved require is_group(group)
+  proved require @magnitude + size_of(weight) <= i128.max_value()
   claim every on: SpecSet<Switch> { @at(on) == (old self).at(on) + share(old group, weight, on) }
   claim @magnitude <= old @magnitude + size_of(weight)
+  claim @magnitude == (old self).magnitude_after(old group, weight)
 
   before = @weight(group)
   after = before + weight
@@ -47,6 +59,7 @@ pub fn Polynomial.add_term(edit self, take group: List<Switch>, weight: i128) {
 }
 
 pub fn Polynomial.add_scaled(edit self, other: Polynomial, factor: i128) {
+  proved require @magnitude + size_of(factor) * other.magnitude <= i128.max_value()
   claim every on: SpecSet<Switch> { @at(on) == (old self).at(on) + factor * other.at(on) }
   claim @magnitude <= old @magnitude + size_of(factor) * other.magnitude
 
@@ -58,13 +71,16 @@ pub fn Polynomial.add_scaled(edit self, other: Polynomial, factor: i128) {
       @at(on) == (old self).at(on) + factor * (other.at(on) - value_of(_rest.entry_list(), on))
     }
 
-    @add_term(group, factor * weight)
     spec done += size_of(weight)
+    prove size_of(factor) * done <= size_of(factor) * other.magnitude
+    prove size_of(factor * weight) == size_of(factor) * size_of(weight) <= i128.max_value()
+    @add_term(group, factor * weight)
   }
 }
 
 // Adds one term times all of `other`.
 pub fn Polynomial.add_product(edit self, group: [Switch], factor: i128, other: Polynomial) {
+  proved require @magnitude + size_of(factor) * other.magnitude <= i128.max_value()
   claim every on: SpecSet<Switch> {
     @at(on) == (old self).at(on) + share(group, factor, on) * other.at(on)
   }
@@ -80,12 +96,15 @@ pub fn Polynomial.add_product(edit self, group: [Switch], factor: i128, other: P
         == share(group, factor, on) * (other.at(on) - value_of(_rest.entry_list(), on))
     }
 
-    @add_term(union(group, switches), factor * weight)
     spec done += size_of(weight)
+    prove size_of(factor) * done <= size_of(factor) * other.magnitude
+    prove size_of(factor * weight) == size_of(factor) * size_of(weight) <= i128.max_value()
+    @add_term(union(group, switches), factor * weight)
   }
 }
 
 pub fn Polynomial.times(self, other: Polynomial) -> Polynomial {
+  proved require @magnitude * other.magnitude <= i128.max_value()
   claim every on: SpecSet<Switch> { result.at(on) == @at(on) * other.at(on) }
   claim result.magnitude <= @magnitude * other.magnitude
 
@@ -98,8 +117,9 @@ pub fn Polynomial.times(self, other: Polynomial) -> Polynomial {
       product.at(on) == (@at(on) - value_of(_rest.entry_list(), on)) * other.at(on)
     }
 
-    product.add_product(group, weight, other)
     spec done += size_of(weight)
+    prove done * other.magnitude <= @magnitude * other.magnitude
+    product.add_product(group, weight, other)
   }
 
   product
@@ -107,9 +127,12 @@ pub fn Polynomial.times(self, other: Polynomial) -> Polynomial {
 
 pub fn Polynomial.value(self, on: Set<Switch>) -> i128 {
   claim result == @at(SpecSet.of(on.keys()))
+  claim size_of(result) <= @magnitude
 
   var total: i128 = 0
   for group, weight in @weights {
+    invariant size_of(total) + magnitude_of(_rest.entry_list()) <= @magnitude
+
     if group.all(switch => on.has(switch)) { total += weight }
   }
 
@@ -119,11 +142,12 @@ pub fn Polynomial.value(self, on: Set<Switch>) -> i128 {
 // Returns (low, high), by counting each term only in the direction of its sign.
 pub fn Polynomial.bounds(self) -> (i128, i128) {
   claim every on: SpecSet<Switch> { result.0 <= @at(on) <= result.1 }
-  claim -@magnitude <= result.0
+  claim -@magnitude <= result.0 <= result.1 <= @magnitude
 
   var low: i128 = 0, high: i128 = 0
   for group, weight in @weights {
     invariant low - magnitude_of(_rest.entry_list()) >= -@magnitude
+    invariant low <= high and high + magnitude_of(_rest.entry_list()) <= @magnitude
 
     if group.is_empty() or weight < 0 { low += weight }
     if group.is_empty() or weight > 0 { high += weight }

@@ -5,7 +5,7 @@ import ../scores { NumberingError, Score, Term, TooLarge }
 import ./groups { Switch, group_of }
 import ./numbering { new_switch }
 import ./pair_counts { PairCounts }
-import ./polynomial { Polynomial, share }
+import ./polynomial { Polynomial, share, size_of }
 
 // A helper is right when it's on exactly if both of its switches are. A wrong one costs at least
 // the penalty, which is more than the terms that it's in could gain.
@@ -44,6 +44,7 @@ pub fn reduce(score: Score, switch_count: Size) -> (Score, List<Helper>)
   // Only the finished score has to fit, since a penalty may cancel some of the other terms.
   var helpers = List<Helper>(), reduced = Polynomial(), new_count = switch_count
   while counts.next_pair() is some(((first, second), positions)) {
+    invariant reduced.magnitude <= helpers.size * 8 * Int.max_value()
     invariant are_numbered(helpers, switch_count) and new_count == switch_count + helpers.size
     invariant every on: SpecSet<Switch> {
       rises_unless(are_right(helpers, on), score.at(on), total(terms, on) + reduced.at(on))
@@ -112,7 +113,8 @@ fn replace_pair(
 
 // For a helper h of a and b, ab - 2ah - 2bh + 3h is 0 if h is right, and otherwise 1 or 3.
 fn add_penalty(edit reduced: Polynomial, helper: Helper) {
-  proved require helper.penalty >= 0
+  proved require helper.penalty >= 0, reduced.magnitude + 8 * helper.penalty <= i128.max_value()
+  claim reduced.magnitude <= old reduced.magnitude + 8 * helper.penalty
   claim every on: SpecSet<Switch> {
     if helper.is_right(on) {
       reduced.at(on) == (old reduced).at(on)
@@ -129,9 +131,11 @@ fn add_penalty(edit reduced: Polynomial, helper: Helper) {
 }
 
 fn add_terms(edit reduced: Polynomial, terms: [Term]) {
+  proved require reduced.magnitude + terms.size * (1 << 63) <= i128.max_value()
   claim every on: SpecSet<Switch> { reduced.at(on) == (old reduced).at(on) + total(terms, on) }
 
   for at, term in terms {
+    invariant reduced.magnitude <= old reduced.magnitude + at * (1 << 63)
     invariant every on: SpecSet<Switch> {
       reduced.at(on) == (old reduced).at(on) + total(terms[..at], on)
     }

@@ -1,7 +1,7 @@
 // Replaces switches in a polynomial, by fixed settings or by other polynomials.
 
 import ./groups { Switch }
-import ./polynomial { Polynomial, magnitude_of, value_of }
+import ./polynomial { Polynomial, magnitude_of, size_of, value_of }
 
 // The setting that has these switches as they're fixed, and the others as they were.
 pub spec fn overridden(on: SpecSet<Switch>, fixed: Map<Switch, Bool>) -> SpecSet<Switch> {
@@ -36,18 +36,26 @@ pub fn given(polynomial: Polynomial, fixed: Map<Switch, Bool>) -> Polynomial {
 }
 
 pub fn substitute(polynomial: Polynomial, switch: Switch, replacement: Polynomial) -> Polynomial {
+  proved require polynomial.magnitude <= Int.max_value(), replacement.magnitude <= Int.max_value()
   proved require every on: SpecSet<Switch> { 0 <= replacement.at(on) <= 1 }
   claim every on: SpecSet<Switch> {
     result.at(on) == polynomial.at(with_switch(on, switch, replacement.at(on) == 1))
   }
 
+  claim result.magnitude <= polynomial.magnitude * max(replacement.magnitude, 1)
+
   var total = Polynomial()
+  spec var done = 0
   for group, weight in polynomial.weights {
+    invariant done + magnitude_of(_rest.entry_list()) == polynomial.magnitude
+    invariant total.magnitude <= done * max(replacement.magnitude, 1)
     invariant every on: SpecSet<Switch> {
       total.at(on) + value_of(_rest.entry_list(), with_switch(on, switch, replacement.at(on) == 1))
         == polynomial.at(with_switch(on, switch, replacement.at(on) == 1))
     }
 
+    spec done += size_of(weight)
+    prove done <= polynomial.magnitude
     if group.has(switch) {
       total.add_product(group.filter(other => other != switch), weight, replacement)
     } else {
