@@ -2,6 +2,9 @@
 
 pub module
 
+must not panic
+must terminate
+
 import ./scores { Score, Switch }
 import ./src/fixer
 import ./src/groups { group_of }

@@ -1,7 +1,7 @@
 // Keeps limits on what turning each switch on can do to a polynomial, as its terms change.
 
 import ./groups { Switch, is_group }
-import ./polynomial { Entry, Polynomial, share, value_of }
+import ./polynomial { Entry, Polynomial, magnitude_of, share, size_of, value_of }
 import ./substitution { with_switch }
 
 data Range { low: i128 = 0, high: i128 = 0 }
@@ -56,6 +56,10 @@ pub fn EffectRanges.add_term(edit self, group: List<Switch>, weight: i128) {
     other == group or (old @polynomial).weights.has(other)
   }
 
+  prove every switch: Switch { is_within(range_of(@ranges, switch), Int.max_value()) } by {
+    effect_is_within_magnitude(@polynomial.weights.entry_list(), switch)
+  }
+
   before = @polynomial.weight(group)
   @polynomial.add_term(group, weight)
   (was, now) = (term_range(group, before), term_range(group, before + weight))
@@ -63,7 +67,8 @@ pub fn EffectRanges.add_term(edit self, group: List<Switch>, weight: i128) {
 }
 
 fn shift(edit ranges: Map<Switch, Range>, group: [Switch], low: i128, high: i128) {
-  proved require is_group(group)
+  proved require is_group(group), max(size_of(low), size_of(high)) <= 2 * Int.max_value()
+  proved require every switch: Switch { is_within(range_of(ranges, switch), Int.max_value()) }
   claim every switch: Switch {
     is_shifted(range_of(old ranges, switch), range_of(ranges, switch), group.has(switch), low, high)
   }
@@ -95,6 +100,10 @@ fn range_of(ranges: Map<Switch, Range>, switch: Switch) -> Range {
   ranges.get(switch) else Range {}
 }
 
+spec fn is_within(range: Range, limit: Int) -> Bool {
+  size_of(range.low) <= limit and size_of(range.high) <= limit
+}
+
 spec fn is_shifted(before: Range, after: Range, is_moved: Bool, low: Int, high: Int) -> Bool {
   if is_moved {
     after.low == before.low + low and after.high == before.high + high
@@ -109,6 +118,13 @@ spec fn least_effect(terms: [Entry], switch: Switch) -> Int {
 
 spec fn most_effect(terms: [Entry], switch: Switch) -> Int {
   terms.sum(term => if term.key.has(switch) { term_range(term.key, term.value).high } else { 0 })
+}
+
+proof fn effect_is_within_magnitude(terms: [Entry], switch: Switch) {
+  claim size_of(least_effect(terms, switch)) <= magnitude_of(terms)
+  claim size_of(most_effect(terms, switch)) <= magnitude_of(terms)
+
+  if not terms.is_empty() { effect_is_within_magnitude(terms[..terms.size - 1], switch) }
 }
 
 proof fn effect_is_in_range(terms: [Entry], switch: Switch, on: SpecSet<Switch>) {

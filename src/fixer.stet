@@ -21,6 +21,10 @@ type Fixer {
     every switch in group { is_listed(@positions, switch, at) }
   }
 
+  claim every _, list in @positions {
+    every at in list { at < @groups.size }
+  }
+
 // A switch waits only once, or fixing a long term would queue the square of its length.
 type Worklist { order: Deque<Switch> = Deque(), waiting: Set<Switch> = Set() }
 
@@ -29,6 +33,7 @@ pub fn evident_settings(score: Score) -> Map<Switch, Bool> {
 
   var fixer = Fixer(score), fixed = Map<Switch, Bool>()
   while fixer.pending.next() is some(switch) {
+    decreases (fixer.length(), fixer.pending.order.size)
     invariant every on: SpecSet<Switch> {
       fixer.at(on) == score.at(overridden(on, fixed)) and fixer.at(on) <= score.at(on)
     }
@@ -84,9 +89,11 @@ fn Fixer.add_term(edit self, group: List<Switch>, weight: Int) {
 
 fn Fixer.fix(edit self, switch: Switch, is_on: Bool) {
   claim every on: SpecSet<Switch> { @at(on) == (old self).at(with_switch(on, switch, is_on)) }
+  claim @is_progress_from(old self)
 
   positions = copy (@positions.get(switch) else [])
   for done, at in positions {
+    invariant @groups.size == old @groups.size and @is_progress_from(old self)
     invariant every other, group in @groups {
       if group.has(switch) { positions[done..].has(other) }
     }
@@ -104,6 +111,8 @@ fn Fixer.fix(edit self, switch: Switch, is_on: Bool) {
 }
 
 fn Fixer.fix_in_term(edit self, at: Size, switch: Switch, is_on: Bool) {
+  proved require at < @groups.size
+  claim @is_progress_from(old self)
   claim @groups.size == old @groups.size and not @groups[at].has(switch)
   claim every other, group in @groups { other == at or group == (old @groups)[other] }
   claim every on: SpecSet<Switch> {
@@ -125,6 +134,10 @@ fn list_position(edit positions: Map<Switch, List<Size>>, group: [Switch], at: S
     every other in list { is_listed(positions, switch, other) }
   }
 
+  claim every switch, list in positions {
+    every other in list { other == at or is_listed(old positions, switch, other) }
+  }
+
   for switch in group { positions.get_or_insert(switch, []).push(at) }
 }
 
@@ -135,6 +148,8 @@ fn Worklist.add(edit self, group: [Switch]) {
 }
 
 fn Worklist.next(edit self) -> Switch? {
+  claim result is none or @order.size < old @order.size
+
   switch = try @order.pop_front()
   @waiting.swap_remove(switch)
   switch
@@ -143,6 +158,14 @@ fn Worklist.next(edit self) -> Switch? {
 spec fn Fixer.at(self, on: SpecSet<Switch>) -> Int { @ranges.polynomial.at(on) }
 
 spec fn Fixer.magnitude(self) -> Int { @ranges.polynomial.magnitude }
+
+spec fn Fixer.length(self) -> Int { @groups.sum(group => group.size) }
+
+// More switches are only queued when a term has got shorter, so fixing comes to an end.
+spec fn Fixer.is_progress_from(self, earlier: Fixer) -> Bool {
+  @length() < earlier.length()
+    or (@length() == earlier.length() and @pending.order.size == earlier.pending.order.size)
+}
 
 spec fn is_listed(positions: Map<Switch, List<Size>>, switch: Switch, at: Int) -> Bool {
   positions.get(switch) is some(list) and any each in list { each == at }
