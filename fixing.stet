@@ -6,6 +6,7 @@ must not panic
 must terminate
 
 import ./scores { Score, Switch }
+import ./src/effect_ranges { has_nothing_evident }
 import ./src/fixer
 import ./src/groups { group_of }
 import ./src/substitution { overridden }
@@ -21,6 +22,8 @@ pub fn fix_evident(score: Score) -> Fixing {
 
   // Whatever setting you had in mind, it's no worse with the fixed switches as they were fixed.
   claim every on: SpecSet<Switch> { score.at(overridden(on, result.fixed)) <= score.at(on) }
+
+  claim has_nothing_evident(result.rest.polynomial)
 
   fixed = fixer.evident_settings(score)
   Fixing { rest: score.given(fixed), fixed }

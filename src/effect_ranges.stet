@@ -3,6 +3,7 @@
 import ./groups { Switch, is_group }
 import ./polynomial { Entry, Polynomial, magnitude_of, share, size_of, value_of }
 import ./substitution { with_switch }
+import ./uniqueness { values_decide_terms }
 
 data Range { low: i128 = 0, high: i128 = 0 }
 
@@ -27,6 +28,8 @@ pub fn EffectRanges.evident_setting(self, switch: Switch) -> Bool? {
       @polynomial.at(with_switch(on, switch, is_on)) <= @polynomial.at(on)
     }
   }
+
+  claim (result is none) == is_undecided(@polynomial, switch)
 
   prove every on: SpecSet<Switch> {
     range_of(@ranges, switch).low
@@ -54,6 +57,10 @@ pub fn EffectRanges.add_term(edit self, group: List<Switch>, weight: i128) {
   claim @polynomial.weight(group) == (old @polynomial).weight(group) + weight
   claim every other, _ in @polynomial.weights {
     other == group or (old @polynomial).weights.has(other)
+  }
+
+  claim every switch: Switch {
+    group.has(switch) or is_undecided(@polynomial, switch) == is_undecided(old @polynomial, switch)
   }
 
   prove every switch: Switch { is_within(range_of(@ranges, switch), Int.max_value()) } by {
@@ -112,12 +119,39 @@ spec fn is_shifted(before: Range, after: Range, is_moved: Bool, low: Int, high: 
   }
 }
 
+// The switch's own weight, and the negative weights of the terms that it shares.
 spec fn least_effect(terms: [Entry], switch: Switch) -> Int {
-  terms.sum(term => if term.key.has(switch) { term_range(term.key, term.value).low } else { 0 })
+  terms.sum(term => {
+    if term.key.has(switch) and (term.key.size == 1 or term.value < 0) { term.value } else { 0 }
+  })
 }
 
+// The switch's own weight, and the positive weights of the terms that it shares.
 spec fn most_effect(terms: [Entry], switch: Switch) -> Int {
-  terms.sum(term => if term.key.has(switch) { term_range(term.key, term.value).high } else { 0 })
+  terms.sum(term => {
+    if term.key.has(switch) and (term.key.size == 1 or term.value > 0) { term.value } else { 0 }
+  })
+}
+
+// The terms that the switch shares could outweigh its own, either way.
+pub spec fn is_undecided(polynomial: Polynomial, switch: Switch) -> Bool {
+  terms = polynomial.weights.entry_list()
+  least_effect(terms, switch) < 0 < most_effect(terms, switch)
+}
+
+pub spec fn has_nothing_evident(polynomial: Polynomial) -> Bool {
+  every group, _ in polynomial.weights {
+    every switch in group { is_undecided(polynomial, switch) }
+  }
+}
+
+pub proof fn values_decide_what_is_evident(a: Polynomial, b: Polynomial) {
+  require has_nothing_evident(a), every on: SpecSet<Switch> { a.at(on) == b.at(on) }
+  claim has_nothing_evident(b)
+
+  values_decide_terms(a, b)
+  permutation_of_equal_maps(a.weights, b.weights)
+  prove every switch: Switch { is_undecided(a, switch) == is_undecided(b, switch) }
 }
 
 proof fn effect_is_within_magnitude(terms: [Entry], switch: Switch) {

@@ -2,9 +2,10 @@
 // merge with others, and then their switches get another look.
 
 import ../scores { Score }
-import ./effect_ranges { EffectRanges }
+import ./effect_ranges { EffectRanges, has_nothing_evident, is_undecided }
+import ./effect_ranges { values_decide_what_is_evident }
 import ./groups { Switch, is_group }
-import ./polynomial { same_value, share, size_of }
+import ./polynomial { Polynomial, same_value, share, size_of }
 import ./substitution { overridden, with_switch }
 
 type Fixer {
@@ -27,13 +28,20 @@ type Fixer {
 
 // A switch waits only once, or fixing a long term would queue the square of its length.
 type Worklist { order: Deque<Switch> = Deque(), waiting: Set<Switch> = Set() }
+  claim every switch in @waiting { @order.items().has(switch) }
 
 pub fn evident_settings(score: Score) -> Map<Switch, Bool> {
   claim every on: SpecSet<Switch> { score.at(overridden(on, result)) <= score.at(on) }
 
+  claim every rest: Polynomial {
+    if is_rest_of(rest, score, result) { has_nothing_evident(rest) }
+  }
+
   var fixer = Fixer(score), fixed = Map<Switch, Bool>()
   while fixer.pending.next() is some(switch) {
     decreases (fixer.length(), fixer.pending.order.size)
+    invariant every switch, _ in fixed { not fixer.has(switch) }
+    invariant every switch: Switch { fixer.is_seen_to(switch) }
     invariant every on: SpecSet<Switch> {
       fixer.at(on) == score.at(overridden(on, fixed)) and fixer.at(on) <= score.at(on)
     }
@@ -55,16 +63,29 @@ pub fn evident_settings(score: Score) -> Map<Switch, Bool> {
     }
   }
 
+  prove has_nothing_evident(fixer.ranges.polynomial)
+  prove every rest: Polynomial {
+    if is_rest_of(rest, score, fixed) { has_nothing_evident(rest) }
+  } by {
+    values_decide_what_is_evident(fixer.ranges.polynomial, rest)
+  }
+
   fixed
+}
+
+pub spec fn is_rest_of(rest: Polynomial, score: Score, fixed: Map<Switch, Bool>) -> Bool {
+  every on: SpecSet<Switch> { rest.at(on) == score.at(overridden(on, fixed)) }
 }
 
 // The terms are taken in their listed order, so that equal scores break ties in the same way.
 fn Fixer.new(score: Score) -> Fixer {
   claim every on: SpecSet<Switch> { result.at(on) == score.at(on) }
+  claim every switch: Switch { result.is_seen_to(switch) }
 
   terms = score.terms()
   var fixer = Fixer { ranges: EffectRanges(), groups: [], positions: Map(), pending: Worklist {} }
   for at, term in terms {
+    invariant every switch: Switch { fixer.is_seen_to(switch) }
     invariant fixer.magnitude() <= terms[..at].sum(each => size_of(each.weight))
     invariant every on: SpecSet<Switch> {
       fixer.at(on) == terms[..at].sum(each => share(each.switches, each.weight, on))
@@ -78,6 +99,7 @@ fn Fixer.new(score: Score) -> Fixer {
 
 fn Fixer.add_term(edit self, group: List<Switch>, weight: Int) {
   proved require is_group(group), @magnitude() + size_of(weight) <= Int.max_value()
+  claim @keeps_up_with(old self)
   claim @magnitude() <= (old self).magnitude() + size_of(weight)
   claim every on: SpecSet<Switch> { @at(on) == (old self).at(on) + share(group, weight, on) }
 
@@ -89,11 +111,14 @@ fn Fixer.add_term(edit self, group: List<Switch>, weight: Int) {
 
 fn Fixer.fix(edit self, switch: Switch, is_on: Bool) {
   claim every on: SpecSet<Switch> { @at(on) == (old self).at(with_switch(on, switch, is_on)) }
-  claim @is_progress_from(old self)
+  claim @is_progress_from(old self) and @keeps_up_with(old self)
+  claim not @has(switch) and every other: Switch { (old self).has(other) or not @has(other) }
 
   positions = copy (@positions.get(switch) else [])
   for done, at in positions {
     invariant @groups.size == old @groups.size and @is_progress_from(old self)
+    invariant @keeps_up_with(old self)
+    invariant every other: Switch { (old self).has(other) or not @has(other) }
     invariant every other, group in @groups {
       if group.has(switch) { positions[done..].has(other) }
     }
@@ -112,7 +137,8 @@ fn Fixer.fix(edit self, switch: Switch, is_on: Bool) {
 
 fn Fixer.fix_in_term(edit self, at: Size, switch: Switch, is_on: Bool) {
   proved require at < @groups.size
-  claim @is_progress_from(old self)
+  claim @is_progress_from(old self) and @keeps_up_with(old self)
+  claim every other: Switch { (old self).has(other) or not @has(other) }
   claim @groups.size == old @groups.size and not @groups[at].has(switch)
   claim every other, group in @groups { other == at or group == (old @groups)[other] }
   claim every on: SpecSet<Switch> {
@@ -142,13 +168,18 @@ fn list_position(edit positions: Map<Switch, List<Size>>, group: [Switch], at: S
 }
 
 fn Worklist.add(edit self, group: [Switch]) {
+  claim every switch: Switch {
+    @waiting.has(switch) == ((old @waiting).has(switch) or group.has(switch))
+  }
+
   for switch in group {
     if @waiting.add(switch) { @order.push_back(switch) }
   }
 }
 
 fn Worklist.next(edit self) -> Switch? {
-  claim result is none or @order.size < old @order.size
+  claim if result is none { @waiting.is_empty() } else { @order.size < old @order.size }
+  claim every switch in old @waiting { @waiting.has(switch) or result == switch }
 
   switch = try @order.pop_front()
   @waiting.swap_remove(switch)
@@ -158,6 +189,19 @@ fn Worklist.next(edit self) -> Switch? {
 spec fn Fixer.at(self, on: SpecSet<Switch>) -> Int { @ranges.polynomial.at(on) }
 
 spec fn Fixer.magnitude(self) -> Int { @ranges.polynomial.magnitude }
+
+spec fn Fixer.has(self, switch: Switch) -> Bool {
+  any group in @groups { group.has(switch) }
+}
+
+// The switch is gone, or has no evident setting, or will get another look.
+spec fn Fixer.is_seen_to(self, switch: Switch) -> Bool {
+  not @has(switch) or is_undecided(@ranges.polynomial, switch) or @pending.waiting.has(switch)
+}
+
+spec fn Fixer.keeps_up_with(self, earlier: Fixer) -> Bool {
+  every switch: Switch { @is_seen_to(switch) or not earlier.is_seen_to(switch) }
+}
 
 spec fn Fixer.length(self) -> Int { @groups.sum(group => group.size) }
 
