@@ -56,11 +56,20 @@ pub type NumberingError = numbering.NumberingError
 // For claims: the score's value when just these switches are on.
 pub spec fn Score.at(self, on: SpecSet<Switch>) -> Int { @polynomial.at(on) }
 
-// For claims: the sum of the sizes of the score's weights.
+// For claims: the sum of the sizes of the score's weights. A call that can fail claims the most
+// that its answer's magnitude can be, and that it succeeds whenever that is an Int.
 pub spec fn Score.magnitude(self) -> Int { @polynomial.magnitude }
+
+// For claims: no score has this value for every setting, so a call is right to refuse it.
+pub spec fn is_too_large(value: fn(SpecSet<Switch>) -> Int) -> Bool {
+  every score: Score {
+    any on: SpecSet<Switch> { score.at(on) != value(on) }
+  }
+}
 
 pub fn Score.zero() -> Score {
   claim every on: SpecSet<Switch> { result.at(on) == 0 }
+  claim result.magnitude() == 0
 
   Score { polynomial: Polynomial() }
 }
@@ -69,6 +78,8 @@ pub fn Score.constant(weight: Int) -> Score fails TooLarge {
   claim if succeeds {
     every on: SpecSet<Switch> { result.at(on) == weight }
   }
+
+  claim if fails { weight == Int.min_value() } else { result.magnitude() <= size_of(weight) }
 
   Score.of([Term { weight, switches: [] }])
 }
@@ -81,8 +92,16 @@ pub fn Score.weighted(weights: [(Switch, Int)]) -> Score fails TooLarge {
     }
   }
 
+  claim if fails {
+    is_too_large(on => weights.sum(pair => if on.has(pair.0) { pair.1 } else { 0 }))
+  }
+
+  spec most = weights.sum(pair => size_of(pair.1))
+  claim if fails { most > Int.max_value() } else { result.magnitude() <= most }
+
   var total = Polynomial()
   for at, (switch, weight) in weights {
+    invariant total.magnitude <= weights[..at].sum(pair => size_of(pair.1))
     invariant total.magnitude <= at * (1 << 63)
 
     total.add_term([switch], weight)
@@ -99,7 +118,12 @@ pub fn Score.of(terms: [Term]) -> Score fails TooLarge {
     }
   }
 
-  claim if terms.sum(term => size_of(term.weight)) <= Int.max_value() { succeeds }
+  claim if fails {
+    is_too_large(on => terms.sum(term => share(term.switches, term.weight, on)))
+  }
+
+  spec most = terms.sum(term => size_of(term.weight))
+  claim if fails { most > Int.max_value() } else { result.magnitude() <= most }
 
   var total = Polynomial()
   for at, term in terms {
@@ -118,6 +142,15 @@ pub fn Score.of(terms: [Term]) -> Score fails TooLarge {
 internal fn Score.checked(take polynomial: Polynomial) -> Score fails TooLarge {
   claim if succeeds { identical(result.polynomial, old polynomial) }
   claim fails == ((old polynomial).magnitude > Int.max_value())
+  claim if fails { is_too_large(on => (old polynomial).at(on)) }
+
+  prove every score: Score {
+    if every on: SpecSet<Switch> { score.at(on) == polynomial.at(on) } {
+      polynomial.magnitude <= Int.max_value()
+    }
+  } by {
+    uniqueness.values_decide_terms(score.polynomial, polynomial)
+  }
 
   if polynomial.magnitude > Int.max_value() { fail TooLarge {} }
   Score { polynomial }
@@ -130,7 +163,10 @@ pub fn Score.add(edit self, other: Score) fails TooLarge {
   }
 
   claim if fails { identical(self, old self) }
-  claim if (old self).magnitude() + other.magnitude() <= Int.max_value() { succeeds }
+  claim if fails { is_too_large(on => (old self).at(on) + other.at(on)) }
+
+  spec most = (old self).magnitude() + other.magnitude()
+  claim if fails { most > Int.max_value() } else { @magnitude() <= most }
 
   if @polynomial.magnitude + other.polynomial.magnitude <= Int.max_value() {
     @polynomial.add_scaled(other.polynomial, 1)
@@ -148,6 +184,11 @@ pub fn Score.plus(take self, other: Score) -> Score fails TooLarge {
     every on: SpecSet<Switch> { result.at(on) == (old self).at(on) + other.at(on) }
   }
 
+  claim if fails { is_too_large(on => (old self).at(on) + other.at(on)) }
+
+  spec most = (old self).magnitude() + other.magnitude()
+  claim if fails { most > Int.max_value() } else { result.magnitude() <= most }
+
   @add(other)
   self
 }
@@ -156,6 +197,11 @@ pub fn Score.minus(take self, other: Score) -> Score fails TooLarge {
   claim if succeeds {
     every on: SpecSet<Switch> { result.at(on) == (old self).at(on) - other.at(on) }
   }
+
+  claim if fails { is_too_large(on => (old self).at(on) - other.at(on)) }
+
+  spec most = (old self).magnitude() + other.magnitude()
+  claim if fails { most > Int.max_value() } else { result.magnitude() <= most }
 
   @plus(other.negated())
 }
@@ -174,6 +220,7 @@ internal fn Score.gap_to(self, target: Int) -> Score fails TooLarge {
 // The lowest value of the result is at the settings where this score is highest.
 pub fn Score.negated(self) -> Score {
   claim every on: SpecSet<Switch> { result.at(on) == -@at(on) }
+  claim result.magnitude() <= @magnitude()
 
   var polynomial = Polynomial()
   polynomial.add_scaled(@polynomial, -1)
@@ -185,7 +232,10 @@ pub fn Score.scaled(self, factor: Int) -> Score fails TooLarge {
     every on: SpecSet<Switch> { result.at(on) == factor * @at(on) }
   }
 
-  claim if size_of(factor) * @magnitude() <= Int.max_value() { succeeds }
+  claim if fails { is_too_large(on => factor * @at(on)) }
+
+  spec most = size_of(factor) * @magnitude()
+  claim if fails { most > Int.max_value() } else { result.magnitude() <= most }
 
   var product = Polynomial()
   product.add_scaled(@polynomial, factor)
@@ -198,7 +248,10 @@ pub fn Score.times(self, other: Score) -> Score fails TooLarge {
     every on: SpecSet<Switch> { result.at(on) == @at(on) * other.at(on) }
   }
 
-  claim if @magnitude() * other.magnitude() <= Int.max_value() { succeeds }
+  claim if fails { is_too_large(on => @at(on) * other.at(on)) }
+
+  spec most = @magnitude() * other.magnitude()
+  claim if fails { most > Int.max_value() } else { result.magnitude() <= most }
 
   Score.checked(@polynomial.times(other.polynomial))
 }
@@ -212,12 +265,20 @@ pub fn Score.substitute(self, switch: Switch, condition: Condition) -> Score fai
     }
   }
 
+  claim if fails {
+    is_too_large(on => @at(with_switch(on, switch, condition.holds_at(on))))
+  }
+
+  spec most = @magnitude() * max(condition.score.magnitude(), 1)
+  claim if fails { most > Int.max_value() } else { result.magnitude() <= most }
+
   Score.checked(substitution.substitute(@polynomial, switch, condition.score.polynomial))
 }
 
 // Returns the score over the other switches, once these are fixed as on (true) or off (false).
 pub fn Score.given(self, fixed: Map<Switch, Bool>) -> Score {
   claim every on: SpecSet<Switch> { result.at(on) == @at(overridden(on, fixed)) }
+  claim result.magnitude() <= @magnitude()
 
   Score { polynomial: substitution.given(@polynomial, fixed) }
 }
