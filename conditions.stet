@@ -6,7 +6,11 @@
 
 pub module
 
-import ./scores { Score, Switch, Term, TooLarge }
+must not panic
+must terminate
+
+import ./scores { Score, Switch, Term, TooLarge, is_too_large }
+import ./src/polynomial { size_of }
 
 // Two conditions are `==` exactly when they hold for the same settings.
 pub type Condition { pub readonly score: Score }
@@ -16,6 +20,9 @@ pub Condition is Equal
 
 // For claims: whether the condition holds when just these switches are on.
 pub spec fn Condition.holds_at(self, on: SpecSet<Switch>) -> Bool { @score.at(on) == 1 }
+
+// For claims: the sum of the sizes of the condition's weights.
+pub spec fn Condition.magnitude(self) -> Int { @score.magnitude() }
 
 // Returns whether the condition holds when the listed switches are on and all the others are off.
 pub fn Condition.holds(self, on: [Switch]) -> Bool {
@@ -32,27 +39,37 @@ pub fn Condition.worth(self, weight: Int) -> Score fails TooLarge {
     }
   }
 
+  claim if fails {
+    is_too_large(on => if @holds_at(on) { weight } else { 0 })
+  }
+
+  spec most = size_of(weight) * @magnitude()
+  claim if fails { most > Int.max_value() } else { result.magnitude() <= most }
+
   @score.scaled(weight)
 }
 
 // Returns the condition that always holds, or the one that never does.
 pub fn constant(holds: Bool) -> Condition {
   claim every on: SpecSet<Switch> { result.holds_at(on) == holds }
+  claim result.magnitude() <= Int(holds)
 
   if holds { all_on([]) } else { Condition { score: Score.zero() } }
 }
 
 pub fn is_on(switch: Switch) -> Condition {
   claim every on: SpecSet<Switch> { result.holds_at(on) == on.has(switch) }
+  claim result.magnitude() <= 1
 
   all_on([switch])
 }
 
 pub fn is_off(switch: Switch) -> Condition {
   claim every on: SpecSet<Switch> { result.holds_at(on) == not on.has(switch) }
+  claim result.magnitude() <= 2
 
   terms = [Term { weight: 1, switches: [] }, Term { weight: -1, switches: [switch] }]
-  Condition { score: Score.of(terms) catch _ { panic("two weights of size 1 fit") } }
+  Condition { score: Score.of(terms) catch _ { never } }
 }
 
 pub fn all_on(switches: [Switch]) -> Condition {
@@ -60,14 +77,19 @@ pub fn all_on(switches: [Switch]) -> Condition {
     result.holds_at(on) == every switch in switches { on.has(switch) }
   }
 
+  claim result.magnitude() <= 1
+
   terms = [Term { weight: 1, switches }]
-  Condition { score: Score.of(terms) catch _ { panic("one weight of 1 fits") } }
+  Condition { score: Score.of(terms) catch _ { never } }
 }
 
 pub fn opposite(condition: Condition) -> Condition fails TooLarge {
   claim if succeeds {
     every on: SpecSet<Switch> { result.holds_at(on) == not condition.holds_at(on) }
   }
+
+  spec most = 1 + condition.magnitude()
+  claim if fails { most > Int.max_value() } else { result.magnitude() <= most }
 
   Condition { score: Score.constant(1).minus(condition.score) }
 }
@@ -76,6 +98,9 @@ pub fn both(a: Condition, b: Condition) -> Condition fails TooLarge {
   claim if succeeds {
     every on: SpecSet<Switch> { result.holds_at(on) == (a.holds_at(on) and b.holds_at(on)) }
   }
+
+  spec most = a.magnitude() * b.magnitude()
+  claim if fails { most > Int.max_value() } else { result.magnitude() <= most }
 
   Condition { score: a.score.times(b.score) }
 }
@@ -86,6 +111,9 @@ pub fn either(a: Condition, b: Condition) -> Condition fails TooLarge {
     every on: SpecSet<Switch> { result.holds_at(on) == (a.holds_at(on) or b.holds_at(on)) }
   }
 
+  spec most = a.magnitude() * b.magnitude() + a.magnitude() + b.magnitude()
+  claim if fails { most > Int.max_value() } else { result.magnitude() <= most }
+
   Condition { score: both(a, b).worth(-1).plus(a.score).plus(b.score) }
 }
 
@@ -95,6 +123,9 @@ pub fn differ(a: Condition, b: Condition) -> Condition fails TooLarge {
     every on: SpecSet<Switch> { result.holds_at(on) == (a.holds_at(on) != b.holds_at(on)) }
   }
 
+  spec most = 2 * a.magnitude() * b.magnitude() + a.magnitude() + b.magnitude()
+  claim if fails { most > Int.max_value() } else { result.magnitude() <= most }
+
   Condition { score: both(a, b).worth(-2).plus(a.score).plus(b.score) }
 }
 
@@ -103,6 +134,9 @@ pub fn agree(a: Condition, b: Condition) -> Condition fails TooLarge {
   claim if succeeds {
     every on: SpecSet<Switch> { result.holds_at(on) == (a.holds_at(on) == b.holds_at(on)) }
   }
+
+  spec most = 1 + 2 * a.magnitude() * b.magnitude() + a.magnitude() + b.magnitude()
+  claim if fails { most > Int.max_value() } else { result.magnitude() <= most }
 
   opposite(differ(a, b))
 }
@@ -115,6 +149,9 @@ pub fn implies(a: Condition, b: Condition) -> Condition fails TooLarge {
     }
   }
 
+  spec most = 1 + max(a.magnitude(), 1) * (1 + b.magnitude())
+  claim if fails { most > Int.max_value() } else { result.magnitude() <= most }
+
   opposite(both(a, opposite(b)))
 }
 
@@ -126,8 +163,20 @@ pub fn all_of(parts: [Condition]) -> Condition fails TooLarge {
     }
   }
 
+  spec most = most_for_all(parts)
+  claim if fails { most > Int.max_value() } else { result.magnitude() <= most }
+
   var all = constant(true)
-  for part in parts { all = both(all, part) }
+  for at, part in parts {
+    invariant all.magnitude() <= most_for_all(parts[..at])
+    invariant every on: SpecSet<Switch> {
+      all.holds_at(on) == every earlier in parts[..at] { earlier.holds_at(on) }
+    }
+
+    proof fewer_parts_need_less(parts, at + 1)
+    prove all.magnitude() * part.magnitude() <= most_for_all(parts[..at + 1])
+    all = both(all, part)
+  }
 
   all
 }
@@ -140,8 +189,45 @@ pub fn any_of(parts: [Condition]) -> Condition fails TooLarge {
     }
   }
 
+  spec most = most_for_any(parts)
+  claim if fails { most > Int.max_value() } else { result.magnitude() <= most }
+
   var found = constant(false)
-  for part in parts { found = either(found, part) }
+  for at, part in parts {
+    invariant found.magnitude() <= most_for_any(parts[..at])
+    invariant every on: SpecSet<Switch> {
+      found.holds_at(on) == any earlier in parts[..at] { earlier.holds_at(on) }
+    }
+
+    proof fewer_parts_need_less(parts, at + 1)
+    prove found.magnitude() * part.magnitude() <= most_for_any(parts[..at]) * part.magnitude()
+    found = either(found, part)
+  }
 
   found
+}
+
+// For claims: the product of the parts' magnitudes, which is 1 for any number of single switches.
+pub spec fn most_for_all(parts: [Condition]) -> Int {
+  claim result >= 1
+
+  last = parts.last() else return 1
+  most_for_all(parts[..parts.size - 1]) * max(last.magnitude(), 1)
+}
+
+// For claims: a bound that is 2^n - 1 for n single switches.
+pub spec fn most_for_any(parts: [Condition]) -> Int {
+  claim result >= 0
+
+  last = parts.last() else return 0
+  earlier = most_for_any(parts[..parts.size - 1])
+  earlier * last.magnitude() + earlier + last.magnitude()
+}
+
+proof fn fewer_parts_need_less(parts: [Condition], count: Int) {
+  require 0 <= count <= parts.size
+  claim most_for_all(parts[..count]) <= most_for_all(parts)
+  claim most_for_any(parts[..count]) <= most_for_any(parts)
+
+  if count < parts.size { fewer_parts_need_less(parts[..parts.size - 1], count) }
 }
