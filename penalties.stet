@@ -5,11 +5,20 @@
 
 pub module
 
+must not panic
+must terminate
+
 import ./conditions { Condition, is_on, opposite }
-import ./scores { NumberingError, Score, Switch, Term, TooLarge }
+import ./scores { NumberingError, Score, Switch, Term, TooLarge, is_too_large }
 import ./src/groups { group_of }
-import ./src/numbering { agree_below, check_count, ignores_new_switches }
+import ./src/numbering {
+  agree_below, check_count, ignores_new_switches, depends_only_below, number_limit,
+}
+import ./src/polynomial { constant_and_spread, size_of }
 import ./src/slack
+
+// The largest number whose square is an Int.
+pub const largest_root = 3_037_000_499
 
 // Returns a weight that makes a rule unbreakable: with the penalty scaled by it, any setting that
 // breaks the rule scores worse than any that keeps it. Pass the score without its strict penalties,
@@ -20,6 +29,8 @@ pub fn strict_weight(objective: Score) -> Int fails TooLarge {
       every b: SpecSet<Switch> { objective.at(a) < objective.at(b) + result }
     }
   }
+
+  claim if fails { objective.spread() == Int.max_value() } else { result == objective.spread() + 1 }
 
   bounds = objective.bounds()
   Int.of(i128(bounds.high) - bounds.low + 1) else fail TooLarge {}
@@ -33,6 +44,9 @@ pub fn unless(condition: Condition) -> Score fails TooLarge {
     }
   }
 
+  spec most = 1 + condition.magnitude()
+  claim if fails { most > Int.max_value() } else { result.magnitude() <= most }
+
   opposite(condition).score
 }
 
@@ -44,6 +58,14 @@ pub fn equal_to(amount: Score, target: Int) -> Score fails TooLarge {
         and charges_unless(result.at(on), amount.at(on) == target)
     }
   }
+
+  claim if fails {
+    is_too_large(on => amount.at(on) - target)
+      or is_too_large(on => (amount.at(on) - target) * (amount.at(on) - target))
+  }
+
+  spec most = amount.distance_to(target)
+  claim if fails { most > largest_root } else { result.magnitude() <= most * most }
 
   gap = amount.gap_to(target)
   gap.times(gap)
@@ -57,13 +79,22 @@ pub fn exactly(wanted: Int, switches: [Switch]) -> Score fails TooLarge {
     }
   }
 
-  equal_to(count(switches), wanted)
+  spec most = switches.size + size_of(wanted)
+  claim if fails { most > largest_root } else { result.magnitude() <= most * most }
+
+  amount = count(switches)
+  proof constant_and_spread(amount.polynomial)
+  proof squares_keep_order(amount.distance_to(wanted), most)
+  equal_to(amount, wanted)
 }
 
 pub fn exactly_one(switches: [Switch]) -> Score fails TooLarge {
   claim if succeeds {
     every on: SpecSet<Switch> { charges_unless(result.at(on), count_on(switches, on) == 1) }
   }
+
+  spec most = switches.size + 1
+  claim if fails { most > largest_root } else { result.magnitude() <= most * most }
 
   exactly(1, switches)
 }
@@ -74,15 +105,21 @@ pub fn at_most_one(switches: [Switch]) -> Score fails TooLarge {
     every on: SpecSet<Switch> { charges_unless(result.at(on), count_on(switches, on) <= 1) }
   }
 
+  spec most = switches.size
+  claim if fails { most > largest_root } else { result.magnitude() <= most * most }
+
   distinct = group_of(switches)
   var pairs = Score.zero(), earlier = Score.zero()
   for at, switch in distinct {
+    invariant earlier.magnitude() <= at and pairs.magnitude() <= at * at
     invariant every on: SpecSet<Switch> {
       earlier.at(on) == distinct[..at].count(each => on.has(each))
         and charges_unless(pairs.at(on), earlier.at(on) <= 1)
     }
 
+    proof squares_keep_order(at + 1, largest_root)
     next = is_on(switch).score
+    prove earlier.magnitude() * next.magnitude() <= at
     pairs.add(earlier.times(next))
     earlier.add(next)
   }
@@ -113,6 +150,8 @@ pub fn at_most(amount: Score, limit: Int, edit switch_count: Size) -> Score
 
   claim if fails { switch_count == old switch_count }
 
+  claim if has_room(amount, limit, old switch_count) { succeeds }
+
   check_count(amount.polynomial, switch_count)
   bounds = amount.bounds()
   if bounds.high <= limit { return Score.zero() }
@@ -122,7 +161,9 @@ pub fn at_most(amount: Score, limit: Int, edit switch_count: Size) -> Score
   padding = Score.of(steps.map(step => Term { weight: step.weight, switches: [step.switch] }))
 
   // The limit comes off first, since the padding might not fit beside a large constant.
-  penalty = equal_to(amount.gap_to(limit).plus(padding), 0)
+  padded = amount.gap_to(limit).plus(padding)
+  proof constant_and_spread(padded.polynomial)
+  penalty = equal_to(padded, 0)
 
   prove every on: SpecSet<Switch> { padding.at(on) == slack.slack_at(steps, on) }
   prove every on: SpecSet<Switch> {
@@ -165,8 +206,12 @@ pub fn at_least(amount: Score, limit: Int, edit switch_count: Size) -> Score
 
   claim if fails { switch_count == old switch_count }
 
+  claim if has_room(amount, limit, old switch_count) { succeeds }
+
   // Any limit up to the lowest amount is always kept, and the least Int couldn't be negated.
-  at_most(amount.negated(), -max(limit, amount.bounds().low), edit switch_count)
+  low = amount.bounds().low
+  prove low <= amount.at(SpecSet())
+  at_most(amount.negated(), -max(limit, low), edit switch_count)
 }
 
 // Returns the amount that counts how many of the switches are on.
@@ -175,9 +220,12 @@ pub fn count(switches: [Switch]) -> Score fails TooLarge {
     every on: SpecSet<Switch> { result.at(on) == count_on(switches, on) }
   }
 
+  claim succeeds and result.magnitude() <= switches.size
+
   distinct = group_of(switches)
   var total = Score.zero()
   for at, switch in distinct {
+    invariant total.magnitude() <= at
     invariant every on: SpecSet<Switch> {
       total.at(on) == distinct[..at].count(each => on.has(each))
     }
@@ -201,11 +249,19 @@ pub spec fn can_be_free(penalty: Score, on: SpecSet<Switch>, first_slack: Int) -
 
 // The penalty doesn't depend on the switches that are numbered later, such as another's slack.
 pub spec fn stays_below(penalty: Score, switch_count: Int) -> Bool {
-  every a: SpecSet<Switch> {
-    every b: SpecSet<Switch> {
-      if agree_below(switch_count, a, b) { penalty.at(a) == penalty.at(b) }
-    }
-  }
+  depends_only_below(penalty.polynomial, switch_count)
+}
+
+// A limit is accepted if the amount's switches are counted, there are numbers left for the slack,
+// and the amount with its slack can't be too far from the limit.
+pub spec fn has_room(amount: Score, limit: Int, switch_count: Int) -> Bool {
+  stays_below(amount, switch_count)
+    and switch_count + 63 <= number_limit
+    and amount.distance_to(limit) + amount.spread() <= largest_root
+}
+
+proof fn squares_keep_order(a: Int, b: Int) {
+  claim if 0 <= a <= b { a * a <= b * b }
 }
 
 pub spec fn count_on(switches: [Switch], on: SpecSet<Switch>) -> Int {

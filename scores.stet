@@ -10,7 +10,7 @@ import ./conditions { Condition }
 import ./src/flips { flipped }
 import ./src/groups { group_of }
 import ./src/numbering
-import ./src/polynomial { Polynomial, share, size_of }
+import ./src/polynomial { Polynomial, constant_and_spread, share, size_of, spread_of }
 import ./src/substitution { overridden, with_switch }
 import ./src/uniqueness
 
@@ -59,6 +59,14 @@ pub spec fn Score.at(self, on: SpecSet<Switch>) -> Int { @polynomial.at(on) }
 // For claims: the sum of the sizes of the score's weights. A call that can fail claims the most
 // that its answer's magnitude can be, and that it succeeds whenever that is an Int.
 pub spec fn Score.magnitude(self) -> Int { @polynomial.magnitude }
+
+// For claims: the sum of the sizes of the score's weights, apart from its constant.
+pub spec fn Score.spread(self) -> Int { spread_of(@polynomial.weights.entry_list()) }
+
+// For claims: the magnitude that the score has once the target is taken off its constant.
+pub spec fn Score.distance_to(self, target: Int) -> Int {
+  @spread() + size_of(@at(SpecSet()) - target)
+}
 
 // For claims: no score has this value for every setting, so a call is right to refuse it.
 pub spec fn is_too_large(value: fn(SpecSet<Switch>) -> Int) -> Bool {
@@ -212,6 +220,12 @@ internal fn Score.gap_to(self, target: Int) -> Score fails TooLarge {
     every on: SpecSet<Switch> { result.at(on) == @at(on) - target }
   }
 
+  claim if fails { is_too_large(on => @at(on) - target) }
+
+  spec most = @distance_to(target)
+  claim if fails { most > Int.max_value() } else { result.magnitude() <= most }
+
+  proof constant_and_spread(@polynomial)
   var gap = copy @polynomial
   gap.add_term([], -i128(target))
   Score.checked(gap)
@@ -220,10 +234,12 @@ internal fn Score.gap_to(self, target: Int) -> Score fails TooLarge {
 // The lowest value of the result is at the settings where this score is highest.
 pub fn Score.negated(self) -> Score {
   claim every on: SpecSet<Switch> { result.at(on) == -@at(on) }
-  claim result.magnitude() <= @magnitude()
+  claim result.magnitude() <= @magnitude() and result.spread() <= @spread()
 
   var polynomial = Polynomial()
   polynomial.add_scaled(@polynomial, -1)
+  proof constant_and_spread(@polynomial)
+  proof constant_and_spread(polynomial)
   Score { polynomial }
 }
 
@@ -293,7 +309,7 @@ pub fn Score.value(self, on: [Switch]) -> Int {
 // Returns limits that no value is outside. They're reached if no term has more than one switch.
 pub fn Score.bounds(self) -> Bounds {
   claim every on: SpecSet<Switch> { result.low <= @at(on) <= result.high }
-  claim result.low > Int.min_value()
+  claim result.low > Int.min_value() and result.high - result.low == @spread()
 
   (low, high) = @polynomial.bounds()
   Bounds { low: Int(low), high: Int(high) }

@@ -17,6 +17,7 @@ pub spec fn is_group(switches: [Switch]) -> Bool {
 pub fn group_of(take switches: List<Switch>) -> List<Switch> {
   claim is_group(result)
   claim every switch: Switch { result.has(switch) == (old switches).has(switch) }
+  claim result.size <= old switches.size
 
   switches.sort()
   switches.dedup()

@@ -3,6 +3,10 @@
 
 import ./groups { Switch }
 import ./polynomial { Polynomial }
+import ./uniqueness { idle_switch_has_no_term }
+
+// There can be this many switches.
+pub const number_limit = 1 << 56
 
 pub type NumberingError = uncounted(Switch) | no_numbers_left
 
@@ -25,10 +29,20 @@ pub spec fn is_counted(polynomial: Polynomial, count: Int) -> Bool {
   }
 }
 
+pub spec fn depends_only_below(polynomial: Polynomial, count: Int) -> Bool {
+  every a: SpecSet<Switch> {
+    every b: SpecSet<Switch> {
+      if agree_below(count, a, b) { polynomial.at(a) == polynomial.at(b) }
+    }
+  }
+}
+
 // Fails if a new switch could get the number of one that's in the polynomial.
 pub fn check_count(polynomial: Polynomial, count: Size) fails NumberingError {
   claim succeeds == is_counted(polynomial, count)
+  claim succeeds == depends_only_below(polynomial, count)
 
+  proof counted_by_values(polynomial, count)
   for group, _ in polynomial.weights {
     if group.last() is some(highest) and highest >= count { fail :uncounted(highest) }
   }
@@ -36,10 +50,33 @@ pub fn check_count(polynomial: Polynomial, count: Size) fails NumberingError {
 
 pub fn new_switch(edit count: Size) -> Switch fails NumberingError {
   claim if succeeds { result == old count and count == old count + 1 }
+  claim fails == (old count == number_limit)
 
   switch = count
   count = Size.of(count + 1) else fail :no_numbers_left
   switch
+}
+
+proof fn counted_by_values(polynomial: Polynomial, count: Int) {
+  claim is_counted(polynomial, count) == depends_only_below(polynomial, count)
+
+  if depends_only_below(polynomial, count) {
+    prove every group, _ in polynomial.weights {
+      every switch in group { switch < count }
+    } by {
+      if switch >= count { idle_switch_has_no_term(polynomial, switch, group) }
+    }
+  } else {
+    prove every a: SpecSet<Switch> {
+      every b: SpecSet<Switch> {
+        if is_counted(polynomial, count) and agree_below(count, a, b) {
+          polynomial.at(a) == polynomial.at(b)
+        }
+      }
+    } by {
+      ignores_new_switches(polynomial, count, a, b)
+    }
+  }
 }
 
 pub proof fn ignores_new_switches(

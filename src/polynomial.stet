@@ -27,6 +27,11 @@ pub spec fn size_of(weight: Int) -> Int { max(weight, -weight) }
 
 pub spec fn magnitude_of(terms: [Entry]) -> Int { terms.sum(term => size_of(term.value)) }
 
+// The sum of the sizes of the weights, apart from the constant.
+pub spec fn spread_of(terms: [Entry]) -> Int {
+  terms.sum(term => if term.key.is_empty() { 0 } else { size_of(term.value) })
+}
+
 pub fn Polynomial.new() -> Polynomial {
   claim result.weights.is_empty() and result.magnitude == 0
 
@@ -143,10 +148,12 @@ pub fn Polynomial.value(self, on: Set<Switch>) -> i128 {
 pub fn Polynomial.bounds(self) -> (i128, i128) {
   claim every on: SpecSet<Switch> { result.0 <= @at(on) <= result.1 }
   claim -@magnitude <= result.0 <= result.1 <= @magnitude
+  claim result.1 - result.0 == spread_of(@weights.entry_list())
 
   var low: i128 = 0, high: i128 = 0
   for group, weight in @weights {
     invariant low - magnitude_of(_rest.entry_list()) >= -@magnitude
+    invariant high - low + spread_of(_rest.entry_list()) == spread_of(@weights.entry_list())
     invariant low <= high and high + magnitude_of(_rest.entry_list()) <= @magnitude
 
     if group.is_empty() or weight < 0 { low += weight }
@@ -154,6 +161,23 @@ pub fn Polynomial.bounds(self) -> (i128, i128) {
   }
 
   (low, high)
+}
+
+pub proof fn constant_and_spread(polynomial: Polynomial) {
+  spec constant = polynomial.weights.get([]) else 0
+  claim polynomial.at(SpecSet()) == constant
+  claim polynomial.magnitude == size_of(constant) + spread_of(polynomial.weights.entry_list())
+
+  terms = polynomial.weights.entry_list()
+  if terms.find_where(term => term.key.is_empty()) is some(at) {
+    sum_differs_at(terms, at, term => share(term.key, term.value, SpecSet()), _ => 0)
+    sum_differs_at(
+      terms,
+      at,
+      term => size_of(term.value),
+      term => if term.key.is_empty() { 0 } else { size_of(term.value) },
+    )
+  }
 }
 
 // The order in which a setting has its switches doesn't matter.

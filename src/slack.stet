@@ -1,7 +1,7 @@
 // Slack switches, whose weights can add up to any whole number from 0 to some total.
 
 import ./groups { Switch }
-import ./numbering { NumberingError, agree_below, new_switch }
+import ./numbering { NumberingError, agree_below, new_switch, number_limit }
 import ./substitution { with_switch }
 
 pub data Step { switch: Switch, weight: Int }
@@ -13,11 +13,14 @@ pub fn steps(total: Int, edit switch_count: Size) -> List<Step> fails NumberingE
   }
 
   claim if succeeds { switch_count == old switch_count + result.size }
+  claim if fails { old switch_count + 63 > number_limit } else { result.size <= 63 }
 
   var made = List<Step>(), covered = 0
   while covered < total {
     // The switches so far can add up to any number from 0 to `covered`.
     invariant has_no_gaps(made, old switch_count) and covered == reach(made) <= max(total, 0)
+    invariant switch_count == old switch_count + made.size and made.size <= 63
+    invariant covered >= total or covered + 1 == 1 << made.size
 
     weight = min(covered + 1, total - covered)
     made.push(Step { switch: new_switch(edit switch_count), weight })

@@ -46,6 +46,26 @@ proof fn same_weight(a: Polynomial, b: Polynomial, group: List<Switch>) {
   value_at_group(b, group)
 }
 
+// A switch that never changes the value isn't in any term.
+pub proof fn idle_switch_has_no_term(polynomial: Polynomial, switch: Switch, group: List<Switch>) {
+  require every on: SpecSet<Switch> { polynomial.at(on) == polynomial.at(on.without(switch)) }
+  require is_group(group), group.has(switch)
+  claim not polynomial.weights.has(group)
+  decreases group.size
+
+  terms = polynomial.weights.entry_list()
+  others = SpecSet.of(group).without(switch)
+  prove every term in terms {
+    if share_within(term, group) != 0 { not term.key.has(switch) }
+  } by {
+    part_is_smaller(term.key, group)
+    if term.key.has(switch) { idle_switch_has_no_term(polynomial, switch, term.key) }
+  }
+
+  sum_same(terms, term => share_within(term, group), term => share(term.key, term.value, others))
+  value_at_group(polynomial, group)
+}
+
 // What a term adds when just this group is on, unless it's the group's own term.
 spec fn share_within(term: Entry, group: [Switch]) -> Int {
   if term.key == group { 0 } else { share(term.key, term.value, SpecSet.of(group)) }
