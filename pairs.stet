@@ -3,11 +3,14 @@
 
 pub module
 
+must not panic
+must terminate
+
 import ./scores { NumberingError, Score, Switch, TooLarge }
 import ./src/groups { group_of }
-import ./src/numbering { agree_below, check_count, ignores_new_switches }
-import ./src/polynomial { share }
-import ./src/reducer { are_numbered, are_right, rises_unless }
+import ./src/numbering { agree_below, check_count, ignores_new_switches, number_limit }
+import ./src/polynomial { share, size_of }
+import ./src/reducer { are_numbered, are_right, is_in_pairs, rises_unless }
 import ./src/substitution { with_switch }
 
 // A new switch that stands for "both `first` and `second` are on", which may be earlier helpers.
@@ -18,7 +21,8 @@ pub type Reduction {
   pub readonly helpers: List<Helper>,
   pub readonly first_helper: Size,
 }
-  claim are_numbered(@helpers, @first_helper)
+  claim are_numbered(@helpers, @first_helper) and @first_helper + @helpers.size <= number_limit
+  claim is_in_pairs(@score.polynomial, @first_helper + @helpers.size)
 
 pub Reduction is Equal
 
@@ -33,6 +37,9 @@ pub data Pair { first: Switch, second: Switch, weight: Int } where first < secon
 // is to be minimized, so if you want the highest value, negate the score before you reduce it.
 pub fn reduce(score: Score, switch_count: Size) -> Reduction fails TooLarge | NumberingError {
   claim if succeeds { result.first_helper == switch_count }
+  claim if succeeds {
+    every term in result.score.terms() { term.switches.size <= 2 }
+  }
 
   // No setting of the helpers does better than the original score, and a wrong one does worse.
   claim if succeeds {
@@ -59,7 +66,6 @@ pub fn reduce(score: Score, switch_count: Size) -> Reduction fails TooLarge | Nu
 
   check_count(score.polynomial, switch_count)
   (reduced, helpers) = reducer.reduce(score, switch_count)
-  if reduced.degree() > 2 { panic("every long term has a pair that's counted") }
 
   prove every on: SpecSet<Switch> {
     every other: SpecSet<Switch> {
@@ -88,6 +94,7 @@ pub fn Reduction.tables(self) -> Tables {
   terms = @score.terms()
   var tables = Tables { switch_count: @switch_count(), constant: 0, singles: [], pairs: [] }
   for at, term in terms {
+    invariant size_of(tables.constant) <= terms[..at].sum(each => size_of(each.weight))
     invariant every on: SpecSet<Switch> {
       tables.at(on) == terms[..at].sum(each => share(each.switches, each.weight, on))
     }
@@ -96,7 +103,7 @@ pub fn Reduction.tables(self) -> Tables {
       [] => tables.constant += term.weight
       [switch] => tables.singles.push(Single { switch, weight: term.weight })
       [first, second] => tables.pairs.push(Pair { first, second, weight: term.weight })
-      else => panic("a reduced score has no longer terms")
+      else => never
     }
   }
 

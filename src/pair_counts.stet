@@ -1,7 +1,7 @@
 // Counts the terms that each pair of switches is in, so that one helper can serve as many as it
 // can. Nothing here affects a reduction's values, only how many helpers it has.
 
-import ./groups { Switch }
+import ./groups { Switch, is_group }
 
 // A term's pairs grow as the square of its length, so only its first few switches are counted. The
 // others move up as those are replaced.
@@ -14,41 +14,130 @@ data Tally { count: Int = 0, positions: List<Size> = [] }
 
 pub type PairCounts {
   tallies: Map<Pair, Tally> = Map(),
-  // Has each pair with its current count, unless it's in `changed`, and may have older counts too.
+  // May have a pair's older counts too.
   ranking: Heap<(Int, Pair)> = Heap(),
   changed: Set<Pair> = Set(),
 }
+  claim every _, tally in @tallies { 1 <= tally.count <= tally.positions.size }
+  claim every pair, tally in @tallies {
+    @changed.has(pair) or @ranking.items().has((tally.count, pair))
+  }
 
-pub fn PairCounts.new() -> PairCounts { PairCounts {} }
+// The pair is one of those that are counted for this group.
+pub spec fn has_pair(group: [Switch], pair: Pair) -> Bool {
+  group.size > 2 and is_among(group[..min(group.size, counted_switches)], pair)
+}
+
+pub spec fn PairCounts.count(self, pair: Pair) -> Int {
+  if @tallies.get(pair) is some(tally) { tally.count } else { 0 }
+}
+
+pub spec fn PairCounts.lists(self, pair: Pair, position: Size) -> Bool {
+  @tallies.get(pair) is some(tally) and tally.positions.has(position)
+}
+
+pub fn PairCounts.new() -> PairCounts {
+  claim every pair: Pair { result.count(pair) == 0 }
+
+  PairCounts {}
+}
 
 // Counts the pairs of the term at this position, unless it's short enough already.
 pub fn PairCounts.add(edit self, group: [Switch], position: Size) {
-  each_pair(group, pair => {
-    edit tally = @tallies.get_or_insert(pair, Tally {})
-    tally.count += 1
-    tally.positions.push(position)
-    @changed.add(pair)
-  })
+  proved require is_group(group)
+  claim every pair: Pair {
+    @is_raised_from(old self, pair, position, has_pair(group, pair))
+  }
+
+  pairs = pairs_of(group)
+  for done, pair in pairs {
+    invariant every other: Pair {
+      @is_raised_from(old self, other, position, pairs[..done].has(other))
+    }
+
+    @raise(pair, position)
+  }
+}
+
+fn PairCounts.raise(edit self, pair: Pair, position: Size) {
+  claim every other: Pair { @is_raised_from(old self, other, position, other == pair) }
+
+  edit tally = @tallies.get_or_insert(pair, Tally {})
+  tally.count += 1
+  tally.positions.push(position)
+  @changed.add(pair)
+}
+
+pub spec fn PairCounts.is_raised_from(
+  self,
+  earlier: PairCounts,
+  pair: Pair,
+  position: Size,
+  is_raised: Bool,
+) -> Bool {
+  @count(pair) == earlier.count(pair) + Int(is_raised) and every at: Size {
+    @lists(pair, at) == (earlier.lists(pair, at) or (is_raised and at == position))
+  }
 }
 
 // Undoes the `add` of this group.
 pub fn PairCounts.remove(edit self, group: [Switch]) {
-  each_pair(group, pair => {
-    edit tally = @tallies.get(pair) else panic("a group is added before it's removed")
-    tally.count -= 1
-    if tally.count == 0 { @tallies.swap_remove(pair) } else { @changed.add(pair) }
-  })
+  proved require is_group(group), every pair: Pair { @count(pair) >= Int(has_pair(group, pair)) }
+  claim every pair: Pair { @is_lowered_from(old self, pair, has_pair(group, pair)) }
+
+  pairs = pairs_of(group)
+  for done, pair in pairs {
+    invariant every other: Pair { @is_lowered_from(old self, other, pairs[..done].has(other)) }
+
+    @lower(pair)
+  }
+}
+
+fn PairCounts.lower(edit self, pair: Pair) {
+  proved require @count(pair) >= 1
+  claim every other: Pair { @is_lowered_from(old self, other, other == pair) }
+
+  edit tally = @tallies.get(pair) else never
+  tally.count -= 1
+  if tally.count == 0 { @tallies.swap_remove(pair) } else { @changed.add(pair) }
+}
+
+pub spec fn PairCounts.is_lowered_from(
+  self,
+  earlier: PairCounts,
+  pair: Pair,
+  is_lowered: Bool,
+) -> Bool {
+  @count(pair) == earlier.count(pair) - Int(is_lowered) and every at: Size {
+    @lists(pair, at) == (earlier.lists(pair, at) and @count(pair) > 0)
+  }
 }
 
 // Returns the pair that's in the most terms, or the lowest of those that tie, with the positions of
-// its terms. The caller has to remove those terms before it asks again.
+// its terms.
 pub fn PairCounts.next_pair(edit self) -> (Pair, List<Size>)? {
-  for pair in replace(edit @changed, Set()) {
+  claim identical(@tallies, old @tallies)
+  claim if result is some((pair, positions)) {
+    @count(pair) >= 1 and every at: Size { positions.has(at) == @lists(pair, at) }
+  } else {
+    every pair: Pair { @count(pair) == 0 }
+  }
+
+  changed = replace(edit @changed, Set()).into_list()
+  for done, pair in changed {
+    invariant every other, tally in @tallies {
+      changed[done..].has(other) or @ranking.items().has((tally.count, other))
+    }
+
     if @tallies.get(pair) is some(tally) { @ranking.push((tally.count, pair), ranks_higher) }
   }
 
-  while @ranking.pop(ranks_higher) is some((count, pair)) {
+  while @ranking.peek() is some((count, pair)) {
+    decreases @ranking.size
+    invariant every other, tally in @tallies { @ranking.items().has((tally.count, other)) }
+
     if @tallies.get(pair) is some(tally) and tally.count == count { return (pair, tally.positions) }
+    @ranking.pop(ranks_higher)
   }
 
   none
@@ -58,10 +147,30 @@ fn ranks_higher(a: (Int, Pair), b: (Int, Pair)) -> Bool {
   if a.0 == b.0 { a.1 < b.1 } else { a.0 > b.0 }
 }
 
-fn each_pair(group: [Switch], visit: fn(Pair)) {
-  if group.size <= 2 { return }
+fn pairs_of(group: [Switch]) -> List<Pair> {
+  proved require is_group(group)
+  claim every pair: Pair { result.count_of(pair) == Int(has_pair(group, pair)) }
+
+  var pairs = List<Pair>()
+  if group.size <= 2 { return pairs }
   counted = group.first_items(counted_switches)
   for at, second in counted {
-    for first in counted[..at] { visit((first, second)) }
+    invariant every pair: Pair { pairs.count_of(pair) == Int(is_among(counted[..at], pair)) }
+
+    for done, first in counted[..at] {
+      invariant every pair: Pair {
+        pairs.count_of(pair) == Int(
+          is_among(counted[..at], pair) or (pair.1 == second and counted[..done].has(pair.0))
+        )
+      }
+
+      pairs.push((first, second))
+    }
   }
+
+  pairs
+}
+
+spec fn is_among(switches: [Switch], pair: Pair) -> Bool {
+  pair.0 < pair.1 and switches.has(pair.0) and switches.has(pair.1)
 }

@@ -2,9 +2,9 @@
 // both, and adds a penalty for setting the helper to anything but their product.
 
 import ../scores { NumberingError, Score, Term, TooLarge }
-import ./groups { Switch, group_of }
-import ./numbering { new_switch }
-import ./pair_counts { PairCounts }
+import ./counted_terms { CountedTerms }
+import ./groups { Switch, is_group }
+import ./numbering { is_counted, new_switch, number_limit }
 import ./polynomial { Polynomial, share, size_of }
 
 // A helper is right when it's on exactly if both of its switches are. A wrong one costs at least
@@ -29,92 +29,130 @@ pub spec fn rises_unless(are_helpers_right: Bool, before: Int, after: Int) -> Bo
   if are_helpers_right { after == before } else { after > before }
 }
 
+// No term has more than two switches, and they're all below the count.
+pub spec fn is_in_pairs(polynomial: Polynomial, count: Int) -> Bool {
+  is_counted(polynomial, count) and every group, _ in polynomial.weights { group.size <= 2 }
+}
+
+// How many switches the terms have beyond two each. Every helper takes at least one of those away.
+pub spec fn excess(terms: [Term]) -> Int { terms.sum(term => max(term.switches.size - 2, 0)) }
+
 pub fn reduce(score: Score, switch_count: Size) -> (Score, List<Helper>)
     fails TooLarge | NumberingError {
+  proved require is_counted(score.polynomial, switch_count)
   claim if succeeds { are_numbered(result.1, switch_count) }
+  claim if succeeds {
+    switch_count + result.1.size <= number_limit
+      and is_in_pairs(result.0.polynomial, switch_count + result.1.size)
+  }
+
   claim if succeeds {
     every on: SpecSet<Switch> {
       rises_unless(are_right(result.1, on), score.at(on), result.0.at(on))
     }
   }
 
-  var terms = score.terms(), counts = PairCounts()
-  for at, term in terms { counts.add(term.switches, at) }
+  var terms = CountedTerms(score.terms())
 
   // Only the finished score has to fit, since a penalty may cancel some of the other terms.
   var helpers = List<Helper>(), reduced = Polynomial(), new_count = switch_count
-  while counts.next_pair() is some(((first, second), positions)) {
+  while terms.next_pair() is some(((first, second), positions)) {
+    decreases excess(terms.list)
+    invariant are_below(terms.list, new_count) and is_in_pairs(reduced, new_count)
     invariant reduced.magnitude <= helpers.size * 8 * Int.max_value()
     invariant are_numbered(helpers, switch_count) and new_count == switch_count + helpers.size
     invariant every on: SpecSet<Switch> {
-      rises_unless(are_right(helpers, on), score.at(on), total(terms, on) + reduced.at(on))
+      rises_unless(are_right(helpers, on), score.at(on), total(terms.list, on) + reduced.at(on))
     }
 
     switch = new_switch(edit new_count)
-    most_gained = replace_pair(edit terms, edit counts, positions, first, second, switch)
+    most_gained = replace_pair(edit terms, positions, first, second, switch)
     helper = Helper {
       switch,
       first,
       second,
-      penalty: most_gained.checked_add(1) else fail TooLarge {},
+      penalty: Int.of(most_gained + 1) else fail TooLarge {},
     }
 
     add_penalty(edit reduced, helper)
     helpers.push(helper)
   }
 
-  add_terms(edit reduced, terms)
+  add_terms(edit reduced, terms.list)
   (Score.checked(reduced), helpers)
 }
 
 // Returns the most that the terms could fall by if the helper were wrong. One that's wrongly on can
 // only gain their negative weights, and one that's wrongly off can only save their positive ones.
 fn replace_pair(
-  edit terms: List<Term>,
-  edit counts: PairCounts,
+  edit terms: CountedTerms,
   positions: [Size],
   first: Switch,
   second: Switch,
   helper: Switch,
-) -> Int {
-  claim result >= 0
+) -> i128 {
+  proved require first < second, are_below(terms.list, helper)
+  proved require every at in positions { at < terms.list.size }
+  proved require any at in positions { is_long_with(terms.list[at].switches, first, second) }
+  claim 0 <= result <= positions.size * (1 << 63)
+  claim are_below(terms.list, helper + 1) and excess(terms.list) < excess(old terms.list)
   claim every on: SpecSet<Switch> {
     if on.has(helper) == (on.has(first) and on.has(second)) {
-      total(terms, on) == total(old terms, on)
+      total(terms.list, on) == total(old terms.list, on)
     } else {
-      total(terms, on) >= total(old terms, on) - result
+      total(terms.list, on) >= total(old terms.list, on) - result
     }
   }
 
-  var positive = 0, negative = 0
-  for at in positions {
-    invariant positive >= 0 and negative >= 0
+  var positive: i128 = 0, negative: i128 = 0
+  for done, at in positions {
+    invariant positive >= 0 and negative >= 0 and positive + negative <= done * (1 << 63)
+    invariant terms.list.size == old terms.list.size and are_below(terms.list, helper + 1)
+    invariant every term in terms.list {
+      not (term.switches.has(first) and term.switches.has(helper))
+    }
+
+    invariant excess(terms.list) < excess(old terms.list)
+      or (terms.list == old terms.list and any later in positions[done..] {
+        is_long_with(terms.list[later].switches, first, second)
+      })
+
     invariant every on: SpecSet<Switch> {
       if on.has(helper) == (on.has(first) and on.has(second)) {
-        total(terms, on) == total(old terms, on)
+        total(terms.list, on) == total(old terms.list, on)
       } else {
-        total(terms, on) >= total(old terms, on) - if on.has(helper) { negative } else { positive }
+        total(terms.list, on)
+          >= total(old terms.list, on) - if on.has(helper) { negative } else { positive }
       }
     }
 
-    Term { weight, switches } = terms[at]
+    Term { weight, switches } = terms.list[at]
     if switches.size <= 2 or not switches.has(first) or not switches.has(second) { continue }
     if weight > 0 { positive += weight } else { negative -= weight }
-
-    // The helper has the highest number so far, so the switches stay in order.
-    shorter = switches.filter(switch => switch != first and switch != second) + [helper]
-    counts.remove(switches)
-    counts.add(shorter, at)
-    terms[at].switches = shorter
+    terms.set_switches(at, with_helper(switches, first, second, helper))
   }
 
   max(positive, negative)
+}
+
+// The helper has the highest number so far, so the switches stay in order.
+fn with_helper(group: [Switch], first: Switch, second: Switch, helper: Switch) -> List<Switch> {
+  proved require is_group(group), first < second, group.has(first), group.has(second)
+  proved require every switch in group { switch < helper }
+  claim is_group(result) and result.size < group.size
+  claim every switch: Switch {
+    result.has(switch)
+      == (switch == helper or (group.has(switch) and switch != first and switch != second))
+  }
+
+  group.filter(switch => switch != first and switch != second) + [helper]
 }
 
 // For a helper h of a and b, ab - 2ah - 2bh + 3h is 0 if h is right, and otherwise 1 or 3.
 fn add_penalty(edit reduced: Polynomial, helper: Helper) {
   proved require helper.penalty >= 0, reduced.magnitude + 8 * helper.penalty <= i128.max_value()
   claim reduced.magnitude <= old reduced.magnitude + 8 * helper.penalty
+  claim if is_in_pairs(old reduced, helper.switch) { is_in_pairs(reduced, helper.switch + 1) }
   claim every on: SpecSet<Switch> {
     if helper.is_right(on) {
       reduced.at(on) == (old reduced).at(on)
@@ -132,16 +170,35 @@ fn add_penalty(edit reduced: Polynomial, helper: Helper) {
 
 fn add_terms(edit reduced: Polynomial, terms: [Term]) {
   proved require reduced.magnitude + terms.size * (1 << 63) <= i128.max_value()
+  proved require every term in terms { is_group(term.switches) }
+  claim every group, _ in reduced.weights {
+    (old reduced).weights.has(group) or any term in terms { term.switches == group }
+  }
+
   claim every on: SpecSet<Switch> { reduced.at(on) == (old reduced).at(on) + total(terms, on) }
 
   for at, term in terms {
+    invariant every group, _ in reduced.weights {
+      (old reduced).weights.has(group) or any each in terms { each.switches == group }
+    }
+
     invariant reduced.magnitude <= old reduced.magnitude + at * (1 << 63)
     invariant every on: SpecSet<Switch> {
       reduced.at(on) == (old reduced).at(on) + total(terms[..at], on)
     }
 
-    reduced.add_term(group_of(term.switches), term.weight)
+    reduced.add_term(term.switches, term.weight)
   }
+}
+
+spec fn are_below(terms: [Term], count: Int) -> Bool {
+  every term in terms {
+    every switch in term.switches { switch < count }
+  }
+}
+
+spec fn is_long_with(group: [Switch], first: Switch, second: Switch) -> Bool {
+  group.size > 2 and group.has(first) and group.has(second)
 }
 
 spec fn total(terms: [Term], on: SpecSet<Switch>) -> Int {
