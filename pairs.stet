@@ -8,9 +8,11 @@ must terminate
 
 import ./scores { NumberingError, Score, Switch, TooLarge }
 import ./src/groups { group_of }
-import ./src/numbering { agree_below, check_count, ignores_new_switches, number_limit }
+import ./src/numbering {
+  agree_below, check_count, depends_only_below, ignores_new_switches, number_limit,
+}
 import ./src/polynomial { share, size_of }
-import ./src/reducer { are_numbered, are_right, is_in_pairs, rises_unless }
+import ./src/reducer { are_numbered, are_right, has_room, is_in_pairs, rises_unless }
 import ./src/substitution { with_switch }
 
 // A new switch that stands for "both `first` and `second` are on", which may be earlier helpers.
@@ -62,6 +64,13 @@ pub fn reduce(score: Score, switch_count: Size) -> Reduction fails TooLarge | Nu
       agree_below(switch_count, on, completed(on, result.helpers))
         and result.score.at(completed(on, result.helpers)) == score.at(on)
     }
+  }
+
+  // It has to succeed if the count is right, and there would be room even with no helper shared.
+  claim if depends_only_below(score.polynomial, switch_count) {
+    succeeds or not has_room(score, score.terms(), switch_count)
+  } else {
+    fails NumberingError
   }
 
   check_count(score.polynomial, switch_count)

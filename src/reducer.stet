@@ -37,6 +37,18 @@ pub spec fn is_in_pairs(polynomial: Polynomial, count: Int) -> Bool {
 // How many switches the terms have beyond two each. Every helper takes at least one of those away.
 pub spec fn excess(terms: [Term]) -> Int { terms.sum(term => max(term.switches.size - 2, 0)) }
 
+// The most that the helpers' penalties can add up to, which is when no helper is shared.
+pub spec fn most_penalties(terms: [Term]) -> Int {
+  claim result >= 0
+
+  terms.sum(term => (size_of(term.weight) + 1) * max(term.switches.size - 2, 0))
+}
+
+pub spec fn has_room(score: Score, terms: [Term], switch_count: Int) -> Bool {
+  switch_count + excess(terms) <= number_limit
+    and score.magnitude() + 8 * most_penalties(terms) <= Int.max_value()
+}
+
 pub fn reduce(score: Score, switch_count: Size) -> (Score, List<Helper>)
     fails TooLarge | NumberingError {
   proved require is_counted(score.polynomial, switch_count)
@@ -52,7 +64,10 @@ pub fn reduce(score: Score, switch_count: Size) -> (Score, List<Helper>)
     }
   }
 
+  claim if has_room(score, score.terms(), switch_count) { succeeds }
+
   var terms = CountedTerms(score.terms())
+  spec original = terms.list
 
   // Only the finished score has to fit, since a penalty may cancel some of the other terms.
   var helpers = List<Helper>(), reduced = Polynomial(), new_count = switch_count
@@ -60,13 +75,20 @@ pub fn reduce(score: Score, switch_count: Size) -> (Score, List<Helper>)
     decreases excess(terms.list)
     invariant are_below(terms.list, new_count) and is_in_pairs(reduced, new_count)
     invariant reduced.magnitude <= helpers.size * 8 * Int.max_value()
+    invariant reduced.magnitude + 8 * most_penalties(terms.list) <= 8 * most_penalties(original)
+    invariant helpers.size + excess(terms.list) <= excess(original)
+    invariant sizes(terms.list) == score.magnitude()
     invariant are_numbered(helpers, switch_count) and new_count == switch_count + helpers.size
     invariant every on: SpecSet<Switch> {
       rises_unless(are_right(helpers, on), score.at(on), total(terms.list, on) + reduced.at(on))
     }
 
+    prove excess(terms.list) >= 1
     switch = new_switch(edit new_count)
     most_gained = replace_pair(edit terms, positions, first, second, switch)
+    prove reduced.magnitude >= 0
+    prove most_penalties(terms.list) >= 0
+    prove most_gained + 1 <= most_penalties(original)
     helper = Helper {
       switch,
       first,
@@ -96,6 +118,8 @@ fn replace_pair(
   proved require any at in positions { is_long_with(terms.list[at].switches, first, second) }
   claim 0 <= result <= positions.size * (1 << 63)
   claim are_below(terms.list, helper + 1) and excess(terms.list) < excess(old terms.list)
+  claim result + 1 <= most_penalties(old terms.list) - most_penalties(terms.list)
+  claim sizes(terms.list) == sizes(old terms.list)
   claim every on: SpecSet<Switch> {
     if on.has(helper) == (on.has(first) and on.has(second)) {
       total(terms.list, on) == total(old terms.list, on)
@@ -107,6 +131,10 @@ fn replace_pair(
   var positive: i128 = 0, negative: i128 = 0
   for done, at in positions {
     invariant positive >= 0 and negative >= 0 and positive + negative <= done * (1 << 63)
+    invariant sizes(terms.list) == sizes(old terms.list)
+    invariant positive + negative + excess(old terms.list) - excess(terms.list)
+      <= most_penalties(old terms.list) - most_penalties(terms.list)
+
     invariant terms.list.size == old terms.list.size and are_below(terms.list, helper + 1)
     invariant every term in terms.list {
       not (term.switches.has(first) and term.switches.has(helper))
@@ -129,10 +157,23 @@ fn replace_pair(
     Term { weight, switches } = terms.list[at]
     if switches.size <= 2 or not switches.has(first) or not switches.has(second) { continue }
     if weight > 0 { positive += weight } else { negative -= weight }
-    terms.set_switches(at, with_helper(switches, first, second, helper))
+    shorten(edit terms, at, with_helper(switches, first, second, helper))
   }
 
   max(positive, negative)
+}
+
+fn shorten(edit terms: CountedTerms, at: Size, take shorter: List<Switch>) {
+  proved require at < terms.list.size, is_group(shorter)
+  proved require max(shorter.size, 2) < terms.list[at].switches.size
+  spec before = old terms.list
+  spec weight = before[at].weight
+  claim terms.list == before.with_item_at(at, Term { weight, switches: old shorter })
+  claim sizes(terms.list) == sizes(before) and excess(terms.list) < excess(before)
+  claim size_of(weight) + excess(before) - excess(terms.list)
+    <= most_penalties(before) - most_penalties(terms.list)
+
+  terms.set_switches(at, shorter)
 }
 
 // The helper has the highest number so far, so the switches stay in order.
@@ -171,6 +212,7 @@ fn add_penalty(edit reduced: Polynomial, helper: Helper) {
 fn add_terms(edit reduced: Polynomial, terms: [Term]) {
   proved require reduced.magnitude + terms.size * (1 << 63) <= i128.max_value()
   proved require every term in terms { is_group(term.switches) }
+  claim reduced.magnitude <= old reduced.magnitude + sizes(terms)
   claim every group, _ in reduced.weights {
     (old reduced).weights.has(group) or any term in terms { term.switches == group }
   }
@@ -182,6 +224,7 @@ fn add_terms(edit reduced: Polynomial, terms: [Term]) {
       (old reduced).weights.has(group) or any each in terms { each.switches == group }
     }
 
+    invariant reduced.magnitude <= old reduced.magnitude + sizes(terms[..at])
     invariant reduced.magnitude <= old reduced.magnitude + at * (1 << 63)
     invariant every on: SpecSet<Switch> {
       reduced.at(on) == (old reduced).at(on) + total(terms[..at], on)
@@ -200,6 +243,8 @@ spec fn are_below(terms: [Term], count: Int) -> Bool {
 spec fn is_long_with(group: [Switch], first: Switch, second: Switch) -> Bool {
   group.size > 2 and group.has(first) and group.has(second)
 }
+
+spec fn sizes(terms: [Term]) -> Int { terms.sum(term => size_of(term.weight)) }
 
 spec fn total(terms: [Term], on: SpecSet<Switch>) -> Int {
   terms.sum(term => share(term.switches, term.weight, on))
