@@ -7,7 +7,7 @@ must not panic
 must terminate
 
 import ./scores { NumberingError, Score, Switch, TooLarge }
-import ./src/groups { group_of }
+import ./src/groups { group_of, is_group }
 import ./src/numbering {
   agree_below, check_count, depends_only_below, ignores_new_switches, number_limit,
 }
@@ -100,9 +100,24 @@ pub fn Reduction.switch_count(self) -> Size { @first_helper + @helpers.size }
 pub fn Reduction.tables(self) -> Tables {
   claim every on: SpecSet<Switch> { result.at(on) == @score.at(on) }
 
+  // An optimizer can index by any of these switches, and no entry overwrites another.
+  claim result.switch_count == @first_helper + @helpers.size
+  claim every single in result.singles { single.switch < result.switch_count }
+  claim every pair in result.pairs { pair.first < pair.second < result.switch_count }
+  claim result.is_in_order()
+
   terms = @score.terms()
   var tables = Tables { switch_count: @switch_count(), constant: 0, singles: [], pairs: [] }
   for at, term in terms {
+    invariant tables.switch_count == @switch_count() and tables.is_in_order()
+    invariant every single in tables.singles {
+      any earlier in terms[..at] { earlier.switches == [single.switch] }
+    }
+
+    invariant every pair in tables.pairs {
+      any earlier in terms[..at] { earlier.switches == [pair.first, pair.second] }
+    }
+
     invariant size_of(tables.constant) <= terms[..at].sum(each => size_of(each.weight))
     invariant every on: SpecSet<Switch> {
       tables.at(on) == terms[..at].sum(each => share(each.switches, each.weight, on))
@@ -124,6 +139,7 @@ pub fn Reduction.tables(self) -> Tables {
 pub fn Reduction.with_helpers(self, on: [Switch]) -> List<Switch> {
   claim agree_below(@first_helper, SpecSet.of(on), SpecSet.of(result))
   claim are_right(@helpers, SpecSet.of(result))
+  claim every switch in result { switch < @switch_count() }
 
   var setting = Set.of(@without_helpers(on))
   for at, helper in @helpers {
@@ -144,6 +160,7 @@ pub fn Reduction.with_helpers(self, on: [Switch]) -> List<Switch> {
 
 // Returns your own switches from an optimizer's answer, in ascending order.
 pub fn Reduction.without_helpers(self, on: [Switch]) -> List<Switch> {
+  claim is_group(result)
   claim every switch: Switch {
     result.has(switch) == (on.has(switch) and switch < @first_helper)
   }
@@ -156,6 +173,12 @@ pub spec fn Tables.at(self, on: SpecSet<Switch>) -> Int {
   @constant
     + @singles.sum(single => if on.has(single.switch) { single.weight } else { 0 })
     + @pairs.sum(pair => if on.has(pair.first) and on.has(pair.second) { pair.weight } else { 0 })
+}
+
+// For claims: each table is in ascending order of switch, with no repeats.
+pub spec fn Tables.is_in_order(self) -> Bool {
+  @singles.strictly_sorted((a, b) => a.switch < b.switch)
+    and @pairs.strictly_sorted((a, b) => (a.first, a.second) < (b.first, b.second))
 }
 
 // For claims: the setting with each helper set from its two switches.

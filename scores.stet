@@ -8,7 +8,7 @@ must terminate
 
 import ./conditions { Condition }
 import ./src/flips { flipped }
-import ./src/groups { group_of }
+import ./src/groups { group_of, is_group }
 import ./src/numbering
 import ./src/polynomial { Polynomial, constant_and_spread, share, size_of, spread_of }
 import ./src/substitution { overridden, with_switch }
@@ -377,13 +377,35 @@ pub proof fn equal_scores_list_the_same_terms(a: Score, b: Score) {
 
 // Returns the switches that can affect the score, in ascending order.
 pub fn Score.switches(self) -> List<Switch> {
+  claim is_group(result)
+  claim every switch: Switch {
+    result.has(switch) == any on: SpecSet<Switch> { @at(on) != @at(on.without(switch)) }
+  }
+
+  prove every switch: Switch {
+    @polynomial.has(switch) == any on: SpecSet<Switch> { @at(on) != @at(on.without(switch)) }
+  } by {
+    uniqueness.switches_in_terms_matter(@polynomial, switch)
+  }
+
   var found = Set<Switch>()
-  for group, _ in @polynomial.weights { found.extend(group) }
+  for group, _ in @polynomial.weights {
+    invariant every switch: Switch {
+      found.has(switch)
+        == any done, _ in @polynomial.weights { not _rest.has(done) and done.has(switch) }
+    }
+
+    found.extend(group)
+  }
+
   group_of(found.into_list())
 }
 
 // Returns the most switches that any one term has.
 pub fn Score.degree(self) -> Size {
+  claim every group, _ in @polynomial.weights { group.size <= result }
+  claim result == 0 or any group, _ in @polynomial.weights { group.size == result }
+
   var most: Size = 0
   for group, _ in @polynomial.weights { most = max(most, group.size) }
   most

@@ -23,6 +23,10 @@ pub spec fn value_of(terms: [Entry], on: SpecSet<Switch>) -> Int {
 
 pub spec fn Polynomial.at(self, on: SpecSet<Switch>) -> Int { value_of(@weights.entry_list(), on) }
 
+pub spec fn Polynomial.has(self, switch: Switch) -> Bool {
+  any group, _ in @weights { group.has(switch) }
+}
+
 pub spec fn size_of(weight: Int) -> Int { max(weight, -weight) }
 
 pub spec fn magnitude_of(terms: [Entry]) -> Int { terms.sum(term => size_of(term.value)) }

@@ -46,6 +46,20 @@ proof fn same_weight(a: Polynomial, b: Polynomial, group: List<Switch>) {
   value_at_group(b, group)
 }
 
+pub proof fn switches_in_terms_matter(polynomial: Polynomial, switch: Switch) {
+  spec is_idle = every on: SpecSet<Switch> {
+    polynomial.at(on) == polynomial.at(on.without(switch))
+  }
+
+  claim polynomial.has(switch) == not is_idle
+
+  if is_idle {
+    prove every group, _ in polynomial.weights { not group.has(switch) } by {
+      if group.has(switch) { idle_switch_has_no_term(polynomial, switch, group) }
+    }
+  }
+}
+
 // A switch that never changes the value isn't in any term.
 pub proof fn idle_switch_has_no_term(polynomial: Polynomial, switch: Switch, group: List<Switch>) {
   require every on: SpecSet<Switch> { polynomial.at(on) == polynomial.at(on.without(switch)) }
