@@ -1,0 +1,155 @@
+// Claims about the whole path, from an objective and its limits to the answer that's read back.
+// These functions make the calls that a user would, and nothing calls them.
+
+import ./fixing { fix_evident }
+import ./pairs { Tables, completed, reduce }
+import ./penalties { at_least, at_most, can_be_free, stays_below, strict_weight }
+import ./scores { NumberingError, Score, Switch, TooLarge }
+import ./src/numbering { agree_below }
+import ./src/polynomial { same_value }
+import ./src/substitution { overridden }
+
+pub data Limit { amount: Score, limit: Int, is_upper: Bool }
+
+// The tables that go to the optimizer, and the setting that its answer stands for.
+pub data Solved { tables: Tables, setting: List<Switch> }
+
+pub spec fn Limit.is_kept(self, on: SpecSet<Switch>) -> Bool {
+  if @is_upper { @amount.at(on) <= @limit } else { @amount.at(on) >= @limit }
+}
+
+pub spec fn are_kept(limits: [Limit], on: SpecSet<Switch>) -> Bool {
+  every limit in limits { limit.is_kept(on) }
+}
+
+pub spec fn are_counted(limits: [Limit], switch_count: Int) -> Bool {
+  every limit in limits { stays_below(limit.amount, switch_count) }
+}
+
+pub spec fn is_best(tables: Tables, answer: [Switch]) -> Bool {
+  every other: SpecSet<Switch> { tables.at(SpecSet.of(answer)) <= tables.at(other) }
+}
+
+// If the optimizer's answer is the best for the tables, then it's the best for the score.
+pub fn solve(score: Score, switch_count: Size, answer: [Switch]) -> Solved
+    fails TooLarge | NumberingError {
+  claim if succeeds and is_best(result.tables, answer) {
+    score.at(SpecSet.of(result.setting)) == result.tables.at(SpecSet.of(answer))
+      and every on: SpecSet<Switch> { score.at(SpecSet.of(result.setting)) <= score.at(on) }
+  }
+
+  fixing = fix_evident(score)
+  reduction = reduce(fixing.rest, switch_count)
+  own = reduction.without_helpers(answer)
+  setting = fixing.complete(own)
+  tables = reduction.tables()
+
+  proof same_value(score.polynomial, SpecSet.of(setting), overridden(SpecSet.of(own), fixing.fixed))
+  prove agree_below(switch_count, SpecSet.of(own), SpecSet.of(answer))
+  prove score.at(SpecSet.of(setting)) <= tables.at(SpecSet.of(answer))
+  prove every on: SpecSet<Switch> { tables.at(completed(on, reduction.helpers)) <= score.at(on) }
+  Solved { tables, setting }
+}
+
+// One limit's slack switches never get in the way of another's.
+pub fn penalty_for(limits: [Limit], edit switch_count: Size) -> Score
+    fails TooLarge | NumberingError {
+  spec first_slack = old switch_count
+  proved require are_counted(limits, switch_count)
+  claim if succeeds { charges_for(result, limits, first_slack) }
+
+  var total = Score.zero()
+  for at, limit in limits {
+    invariant switch_count >= first_slack and stays_below(total, switch_count)
+    invariant charges_for(total, limits[..at], first_slack)
+
+    spec earlier = total
+    spec next_slack = switch_count
+    penalty = if limit.is_upper {
+      at_most(limit.amount, limit.limit, edit switch_count)
+    } else {
+      at_least(limit.amount, limit.limit, edit switch_count)
+    }
+
+    total.add(penalty)
+    prove every on: SpecSet<Switch> {
+      if are_kept(limits[..at + 1], on) { can_be_free(total, on, first_slack) }
+    } by {
+      free_together(total, earlier, penalty, limit, on, first_slack, next_slack)
+    }
+  }
+
+  total
+}
+
+pub spec fn charges_for(penalty: Score, limits: [Limit], first_slack: Int) -> Bool {
+  every on: SpecSet<Switch> {
+    if are_kept(limits, on) {
+      penalty.at(on) >= 0 and can_be_free(penalty, on, first_slack)
+    } else {
+      penalty.at(on) >= 1
+    }
+  }
+}
+
+// Set the earlier slack switches first. The later ones can then be set without disturbing those.
+proof fn free_together(
+  total: Score,
+  earlier: Score,
+  later: Score,
+  limit: Limit,
+  on: SpecSet<Switch>,
+  first_slack: Int,
+  next_slack: Int,
+) {
+  require first_slack <= next_slack, can_be_free(earlier, on, first_slack), limit.is_kept(on)
+  require stays_below(limit.amount, first_slack), stays_below(earlier, next_slack)
+  require every other: SpecSet<Switch> { total.at(other) == earlier.at(other) + later.at(other) }
+  require every other: SpecSet<Switch> {
+    if limit.is_kept(other) { can_be_free(later, other, next_slack) }
+  }
+
+  claim can_be_free(total, on, first_slack)
+
+  prove every filled: SpecSet<Switch> {
+    if agree_below(first_slack, on, filled) and earlier.at(filled) == 0 {
+      can_be_free(total, on, first_slack)
+    }
+  } by {
+    prove limit.is_kept(filled)
+    prove can_be_free(later, filled, next_slack)
+  }
+}
+
+// If any setting keeps all the limits, then the best answer for the tables keeps them too, and no
+// setting that keeps them has a lower objective.
+pub fn solve_within(objective: Score, limits: [Limit], own_count: Size, answer: [Switch]) -> Solved
+    fails TooLarge | NumberingError {
+  proved require stays_below(objective, own_count), are_counted(limits, own_count)
+  claim if succeeds and is_best(result.tables, answer) {
+    every on: SpecSet<Switch> {
+      if are_kept(limits, on) {
+        are_kept(limits, SpecSet.of(result.setting))
+          and objective.at(SpecSet.of(result.setting)) <= objective.at(on)
+      }
+    }
+  }
+
+  var switch_count = own_count
+  penalty = penalty_for(limits, edit switch_count)
+  weight = strict_weight(objective)
+  score = objective.plus(penalty.scaled(weight))
+  solved = solve(score, switch_count, answer)
+
+  spec chosen = SpecSet.of(solved.setting)
+  prove every on: SpecSet<Switch> {
+    if is_best(solved.tables, answer) and are_kept(limits, on) {
+      score.at(chosen) <= objective.at(on)
+    }
+  } by {
+    prove can_be_free(penalty, on, own_count)
+  }
+
+  prove score.at(chosen) >= objective.at(chosen) + if are_kept(limits, chosen) { 0 } else { weight }
+  solved
+}
