@@ -44,6 +44,36 @@ test "terms that are longer than the search for pairs are reduced too" (seed: u6
   }
 }
 
+// Counts every pair afresh for each helper. Returns the pairs in the order that they're replaced.
+fn plain_pairs(terms: [Term], switch_count: Size) -> List<(Switch, Switch)> {
+  var groups = terms.map(each => each.switches), chosen = List<(Switch, Switch)>()
+  loop {
+    groups.retain(group => group.size > 2)
+    var counts = Map<(Switch, Switch), Int>()
+    for group in groups {
+      for at, second in group.first_items(12) {
+        for first in group[..at] { counts.increment((first, second)) }
+      }
+    }
+
+    (first, second) =
+      counts.keys().min_by(pair => (-counts[pair], pair.0, pair.1)) else return chosen
+    for edit group in groups {
+      if not group.first_items(12).has(first) or not group.first_items(12).has(second) { continue }
+      group.retain(switch => switch != first and switch != second)
+      group.push(switch_count + chosen.size)
+    }
+
+    chosen.push((first, second))
+  }
+}
+
+test "each helper stands for the pair that's then in the most long terms" (seed: u64) {
+  score = Score.of(random_terms(seed, 18, 6, 30))
+  helpers = reduce(score, 18).helpers
+  expect helpers.map(helper => (helper.first, helper.second)) == plain_pairs(score.terms(), 18)
+}
+
 test "terms that share a pair share a helper, whose penalty covers the larger side" {
   reduction = reduce(Score.of([term(2, [0, 1, 2]), term(3, [0, 1, 3]), term(-4, [0, 1, 4])]), 5)
   expect reduction.helpers == [Helper { switch: 5, first: 0, second: 1, penalty: 6 }]
