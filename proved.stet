@@ -1,6 +1,9 @@
 // Claims about the whole path, from an objective and its limits to the answer that's read back.
 // These functions make the calls that a user would, and nothing calls them.
 
+must not panic
+must terminate
+
 import ./fixing { fix_evident }
 import ./pairs { Tables, completed, reduce }
 import ./penalties { at_least, at_most, can_be_free, stays_below, strict_weight }

@@ -303,7 +303,7 @@ pub fn Score.given(self, fixed: Map<Switch, Bool>) -> Score {
 pub fn Score.value(self, on: [Switch]) -> Int {
   claim result == @at(SpecSet.of(on))
 
-  Int(@polynomial.value(Set.of(on)))
+  Int(@polynomial.value(on))
 }
 
 // Returns limits that no value is outside. They're reached if no term has more than one switch.
@@ -356,6 +356,7 @@ pub fn Score.terms(self) -> List<Term> {
   claim result.strictly_sorted(comes_before)
 
   var terms = @polynomial.weights.map((switches, weight) => Term { weight: Int(weight), switches })
+  proof can_be_sorted(terms)
   terms.sort_with(comes_before)
   terms
 }
@@ -367,6 +368,8 @@ fn comes_before(a: Term, b: Term) -> Bool {
     a.switches.size < b.switches.size
   }
 }
+
+proof fn can_be_sorted(terms: [Term]) { claim is_strict_weak_order(terms, comes_before) }
 
 pub proof fn equal_scores_list_the_same_terms(a: Score, b: Score) {
   require a == b

@@ -134,14 +134,18 @@ pub fn Polynomial.times(self, other: Polynomial) -> Polynomial {
   product
 }
 
-pub fn Polynomial.value(self, on: Set<Switch>) -> i128 {
-  claim result == @at(SpecSet.of(on.keys()))
+pub fn Polynomial.value(self, switches_on: [Switch]) -> i128 {
+  spec setting = SpecSet.of(switches_on)
+  claim result == @at(setting)
   claim size_of(result) <= @magnitude
 
+  on = Set.of(switches_on)
   var total: i128 = 0
   for group, weight in @weights {
     invariant size_of(total) + magnitude_of(_rest.entry_list()) <= @magnitude
+    invariant total + value_of(_rest.entry_list(), setting) == @at(setting)
 
+    prove group.all(switch => on.has(switch)) == is_all_on(group, setting)
     if group.all(switch => on.has(switch)) { total += weight }
   }
 
