@@ -169,9 +169,6 @@ pub fn all_of(parts: [Condition]) -> Condition fails TooLarge {
   var all = constant(true)
   for at, part in parts {
     invariant all.magnitude() <= most_for_all(parts[..at])
-    invariant every on: SpecSet<Switch> {
-      all.holds_at(on) == every earlier in parts[..at] { earlier.holds_at(on) }
-    }
 
     proof fewer_parts_need_less(parts, at + 1)
     prove all.magnitude() * part.magnitude() <= most_for_all(parts[..at + 1])
@@ -195,12 +192,8 @@ pub fn any_of(parts: [Condition]) -> Condition fails TooLarge {
   var found = constant(false)
   for at, part in parts {
     invariant found.magnitude() <= most_for_any(parts[..at])
-    invariant every on: SpecSet<Switch> {
-      found.holds_at(on) == any earlier in parts[..at] { earlier.holds_at(on) }
-    }
 
     proof fewer_parts_need_less(parts, at + 1)
-    prove found.magnitude() * part.magnitude() <= most_for_any(parts[..at]) * part.magnitude()
     found = either(found, part)
   }
 

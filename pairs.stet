@@ -8,9 +8,7 @@ must terminate
 
 import ./scores { NumberingError, Score, Switch, TooLarge }
 import ./src/groups { group_of, is_group }
-import ./src/numbering {
-  agree_below, check_count, depends_only_below, ignores_new_switches, number_limit,
-}
+import ./src/numbering { agree_below, check_count, depends_only_below, number_limit }
 import ./src/polynomial { share, size_of }
 import ./src/reducer { are_numbered, are_right, has_room, is_in_pairs, rises_unless }
 import ./src/substitution { with_switch }
@@ -75,14 +73,6 @@ pub fn reduce(score: Score, switch_count: Size) -> Reduction fails TooLarge | Nu
 
   check_count(score.polynomial, switch_count)
   (reduced, helpers) = reducer.reduce(score, switch_count)
-
-  prove every on: SpecSet<Switch> {
-    every other: SpecSet<Switch> {
-      if agree_below(switch_count, on, other) { score.at(on) == score.at(other) }
-    }
-  } by {
-    ignores_new_switches(score.polynomial, switch_count, on, other)
-  }
 
   prove every on: SpecSet<Switch> {
     agree_below(switch_count, on, completed(on, helpers))

@@ -11,9 +11,7 @@ must terminate
 import ./conditions { Condition, is_on, opposite }
 import ./scores { NumberingError, Score, Switch, Term, TooLarge, is_too_large }
 import ./src/groups { group_of }
-import ./src/numbering {
-  agree_below, check_count, ignores_new_switches, depends_only_below, number_limit,
-}
+import ./src/numbering { agree_below, check_count, depends_only_below, number_limit }
 import ./src/polynomial { constant_and_spread, size_of }
 import ./src/slack
 
@@ -117,7 +115,6 @@ pub fn at_most_one(switches: [Switch]) -> Score fails TooLarge {
         and charges_unless(pairs.at(on), earlier.at(on) <= 1)
     }
 
-    proof squares_keep_order(at + 1, largest_root)
     next = is_on(switch).score
     prove earlier.magnitude() * next.magnitude() <= at
     pairs.add(earlier.times(next))
@@ -177,7 +174,6 @@ pub fn at_most(amount: Score, limit: Int, edit switch_count: Size) -> Score
       if agree_below(new_count, a, b) { penalty.at(a) == penalty.at(b) }
     }
   } by {
-    ignores_new_switches(amount.polynomial, switch_count, a, b)
     prove slack.slack_at(steps, a) == slack.slack_at(steps, b)
   }
 
@@ -210,7 +206,6 @@ pub fn at_least(amount: Score, limit: Int, edit switch_count: Size) -> Score
 
   // Any limit up to the lowest amount is always kept, and the least Int couldn't be negated.
   low = amount.bounds().low
-  prove low <= amount.at(SpecSet())
   at_most(amount.negated(), -max(limit, low), edit switch_count)
 }
 

@@ -50,6 +50,9 @@ pub fn solve(score: Score, switch_count: Size, answer: [Switch]) -> Solved
   proof same_value(score.polynomial, SpecSet.of(setting), overridden(SpecSet.of(own), fixing.fixed))
   prove agree_below(switch_count, SpecSet.of(own), SpecSet.of(answer))
   prove score.at(SpecSet.of(setting)) <= tables.at(SpecSet.of(answer))
+
+  // Any other setting, with its helpers set right, was an answer that the optimizer could have
+  // given.
   prove every on: SpecSet<Switch> { tables.at(completed(on, reduction.helpers)) <= score.at(on) }
   Solved { tables, setting }
 }
@@ -63,7 +66,6 @@ pub fn penalty_for(limits: [Limit], edit switch_count: Size) -> Score
 
   var total = Score.zero()
   for at, limit in limits {
-    invariant switch_count >= first_slack and stays_below(total, switch_count)
     invariant charges_for(total, limits[..at], first_slack)
 
     spec earlier = total
@@ -118,9 +120,6 @@ proof fn free_together(
     if agree_below(first_slack, on, filled) and earlier.at(filled) == 0 {
       can_be_free(total, on, first_slack)
     }
-  } by {
-    prove limit.is_kept(filled)
-    prove can_be_free(later, filled, next_slack)
   }
 }
 
@@ -153,6 +152,7 @@ pub fn solve_within(objective: Score, limits: [Limit], own_count: Size, answer: 
     prove can_be_free(penalty, on, own_count)
   }
 
+  // Breaking a limit costs the strict weight, which is more than the objective could gain.
   prove score.at(chosen) >= objective.at(chosen) + if are_kept(limits, chosen) { 0 } else { weight }
   solved
 }

@@ -330,11 +330,7 @@ pub fn Score.flip_effects(self, on: [Switch]) -> Map<Switch, Int> {
   }
 
   var effects = Map<Switch, Int>()
-  for switch in @switches() {
-    invariant every other: Switch { (effects.get(other) else 0) == 0 }
-
-    effects[switch] = 0
-  }
+  for switch in @switches() { effects[switch] = 0 }
 
   flips.add_effects(edit effects, @polynomial, on)
   effects

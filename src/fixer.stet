@@ -85,7 +85,6 @@ fn Fixer.new(score: Score) -> Fixer {
   terms = score.terms()
   var fixer = Fixer { ranges: EffectRanges(), groups: [], positions: Map(), pending: Worklist {} }
   for at, term in terms {
-    invariant every switch: Switch { fixer.is_seen_to(switch) }
     invariant fixer.magnitude() <= terms[..at].sum(each => size_of(each.weight))
     invariant every on: SpecSet<Switch> {
       fixer.at(on) == terms[..at].sum(each => share(each.switches, each.weight, on))
@@ -116,9 +115,6 @@ fn Fixer.fix(edit self, switch: Switch, is_on: Bool) {
 
   positions = copy (@positions.get(switch) else [])
   for done, at in positions {
-    invariant @groups.size == old @groups.size and @is_progress_from(old self)
-    invariant @keeps_up_with(old self)
-    invariant every other: Switch { (old self).has(other) or not @has(other) }
     invariant every other, group in @groups {
       if group.has(switch) { positions[done..].has(other) }
     }

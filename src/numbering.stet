@@ -66,25 +66,5 @@ proof fn counted_by_values(polynomial: Polynomial, count: Int) {
     } by {
       if switch >= count { idle_switch_has_no_term(polynomial, switch, group) }
     }
-  } else {
-    prove every a: SpecSet<Switch> {
-      every b: SpecSet<Switch> {
-        if is_counted(polynomial, count) and agree_below(count, a, b) {
-          polynomial.at(a) == polynomial.at(b)
-        }
-      }
-    } by {
-      ignores_new_switches(polynomial, count, a, b)
-    }
   }
-}
-
-pub proof fn ignores_new_switches(
-  polynomial: Polynomial,
-  count: Int,
-  a: SpecSet<Switch>,
-  b: SpecSet<Switch>,
-) {
-  require is_counted(polynomial, count), agree_below(count, a, b)
-  claim polynomial.at(a) == polynomial.at(b)
 }

@@ -155,6 +155,7 @@ fn pairs_of(group: [Switch]) -> List<Pair> {
   if group.size <= 2 { return pairs }
   counted = group.first_items(counted_switches)
   for at, second in counted {
+    // Each pair of the earlier switches has been listed once.
     invariant every pair: Pair { pairs.count_of(pair) == Int(is_among(counted[..at], pair)) }
 
     for done, first in counted[..at] {

@@ -226,9 +226,6 @@ fn add_terms(edit reduced: Polynomial, terms: [Term]) {
 
     invariant reduced.magnitude <= old reduced.magnitude + sizes(terms[..at])
     invariant reduced.magnitude <= old reduced.magnitude + at * (1 << 63)
-    invariant every on: SpecSet<Switch> {
-      reduced.at(on) == (old reduced).at(on) + total(terms[..at], on)
-    }
 
     reduced.add_term(term.switches, term.weight)
   }

@@ -19,7 +19,6 @@ pub fn steps(total: Int, edit switch_count: Size) -> List<Step> fails NumberingE
   while covered < total {
     // The switches so far can add up to any number from 0 to `covered`.
     invariant has_no_gaps(made, old switch_count) and covered == reach(made) <= max(total, 0)
-    invariant switch_count == old switch_count + made.size and made.size <= 63
     invariant covered >= total or covered + 1 == 1 << made.size
 
     weight = min(covered + 1, total - covered)
