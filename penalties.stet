@@ -148,6 +148,7 @@ pub fn at_most(amount: Score, limit: Int, edit switch_count: Size) -> Score
   claim if fails { switch_count == old switch_count }
 
   claim if has_room(amount, limit, old switch_count) { succeeds }
+  claim if not stays_below(amount, old switch_count) { fails NumberingError }
 
   check_count(amount.polynomial, switch_count)
   bounds = amount.bounds()
@@ -203,6 +204,7 @@ pub fn at_least(amount: Score, limit: Int, edit switch_count: Size) -> Score
   claim if fails { switch_count == old switch_count }
 
   claim if has_room(amount, limit, old switch_count) { succeeds }
+  claim if not stays_below(amount, old switch_count) { fails NumberingError }
 
   // Any limit up to the lowest amount is always kept, and the least Int couldn't be negated.
   low = amount.bounds().low
