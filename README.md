@@ -46,24 +46,48 @@ demo/main.stet packs for a hike, with a weight limit and a helper switch. Build 
 
 Some conditions have no short polynomial. `any_of` n switches has 2^n - 1 terms, so past about 20 it will use up your memory. To require one of many, use `at_least(count(switches), 1, edit switch_count)`, which stays in pairs.
 
-On a million random terms, bench/main.stet took 0.3 s to add them up, 1.5 s to fix switches and 5 s to reduce them, in 650 MB. Fixing takes time as the square of a term's length, which is about a second for one term of 10,000 switches.
+On a million random terms, bench/main.stet took 0.3 s to add them up, 1.5 s to fix switches and 5 s to reduce them, in 700 MB. Fixing takes time as the square of a term's length, which is about a second for one term of 10,000 switches.
 
 ## What's proved
-These hold for all scores and settings, whenever the call returns a result.
+### The answers
+These hold for all scores and settings, whenever the call succeeds.
 - Adding, subtracting, scaling, multiplying and substituting give exactly the values that they should. An `add` that fails changes nothing.
-- Two scores are `==` exactly when they agree on every setting, and then `terms()` lists identical terms, which add up to the score.
+- Two scores are `==` exactly when they agree on every setting, and then `terms()` lists identical terms, which add up to the score. `switches()` lists just the switches that can change its value.
 - A condition is 1 when its logic says that it holds, and otherwise 0.
 - A penalty is 0 when its rule is kept, and at least 1 when it's broken. For a limit, some setting of the slack switches makes a kept rule 0, and none makes a broken one 0. `strict_weight` is more than the gap between any two values of the score.
 - The effect of a flip is the score after it minus the score before it.
-- No setting gets worse when the fixed switches are put as `fix_evident` fixed them, so an optimum is kept. The rest has the values that the score has with those switches fixed.
-- After reduction, for each setting of your switches, the helpers that `with_helpers` picks give exactly the original score, and any other setting of the helpers gives more. The tables have the same values as the reduced score.
+- No setting gets worse when the fixed switches are put as `fix_evident` fixed them, so an optimum is kept. The rest has the values that the score has with those switches fixed, and no switch in it is evident.
+- After reduction, no term has more than two switches. For each setting of your switches, the helpers that `with_helpers` picks give exactly the original score, and any other setting of the helpers gives more.
+- The tables have the same values as the reduced score. Their switches are all below their `switch_count`, and their entries are in order, with no repeats.
+- **The whole path,** in proved.stet. Take an objective and any number of upper and lower limits, all on your own switches. Add the limits at the strict weight, fix and reduce. If any setting keeps all the limits, then a best answer for the tables reads back as the best such setting. With other kinds of rule, the proof only shows that it's a best setting for the score that you built.
 
-## What's only checked or tested
-That a reduced score has no term of three or more switches is checked on every call. That nothing overflows along the way is checked as the code runs.
+### When a call has to succeed
+A score's *magnitude* is the sum of the sizes of its weights, and its *spread* is the same without the constant. A number *fits* if it's at most 2^63 - 1. For a limit and for `reduce`, the score also has to be on switches below the count that you give, or the call is refused, and there have to be numbers left below 2^56 for the most switches that it could add: 63 for a limit, and for `reduce`, one for each switch of a term past its second.
 
-The rest is tested, mostly against a plain model that tries every setting of a few switches:
-- that fixing finds every evident switch, and that fixing and reduction finish;
-- that `TooLarge` comes only when it should, apart from simple bounds that are proved for `of`, `add`, `scaled` and `times`;
-- exactly how much a broken counting rule or limit costs;
-- how helpers are shared, and that equal scores are fixed and reduced in the same way;
-- `switches`, `degree` and printing.
+| Call | Succeeds |
+|-|-|
+| `constant`, `of`, `weighted`, `add`, `plus`, `minus`, `scaled`, `times`, `substitute`, `worth` | whenever its answer's magnitude fits |
+| `opposite`, `unless`, `both`, `either`, `differ`, `agree`, `implies`, `all_of`, `any_of` | if the bound in its claim fits. That's about the magnitude that the answer would have if no terms merged, such as 2^n - 1 for `any_of` n switches |
+| `equal_to` | whenever the magnitudes of the amount minus the target, and of its square, both fit |
+| `count` | always |
+| `exactly`, `exactly_one`, `at_most_one` | if the number of switches, plus the size of any wanted count, is at most 3,037,000,499 |
+| `at_most`, `at_least` | if twice the amount's spread, plus the distance from its constant to the limit, is at most 3,037,000,499 |
+| `strict_weight` | whenever the spread plus 1 fits, which is its answer |
+| `reduce` | if the magnitude still fits after adding 8 × (the size of its weight + 1) × (its switches - 2) for each long term |
+
+### No panics, and no endless loops
+No input makes a call panic or overflow, and every call ends. That leaves out running out of memory, and doesn't say how long a call takes.
+
+`stet add` still counts 2 guards and 2 loops, which the proofs rule out: the counters in src/pair_counts.stet, and the main loops of fixing and reduction. To have the same proved of your own function, put `claim never panics` and `claim terminates` on it, as slow/add_to_project.sh does. Stet doesn't accept these calls under a `must not panic` or `must terminate` line in your own file.
+
+## What's only tested
+The tests mostly compare with a plain model that tries every setting of a few switches, with weights of every size. They cover:
+- that `reduce` is refused only if its answer doesn't fit, and that a limit isn't refused for the size of a constant that's near it;
+- exactly how much a broken counting rule or limit costs, and how many slack switches a limit takes;
+- the whole path with conditions, counts and targets among the rules, and with rules that can't all be kept;
+- that each of a score's switches is either fixed or in the rest;
+- which pairs get helpers, and exactly what their penalties are;
+- that equal scores are fixed and reduced in the same way;
+- printing.
+
+The gate doesn't run slow/add_to_project.sh, so run it after you change a proof. It checks that `stet add` can prove the package without the saved proofs in proofs/found/.
