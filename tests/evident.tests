@@ -1,6 +1,6 @@
 import scores { Score, Term }
 import scores/fixing { fix_evident }
-import ./model { SmallTerm, few, plain_value, random_terms, settings, term, terms_of }
+import ./model { SmallTerm, few, numbers, plain_value, random_terms, settings, term, terms_of }
 import ./wide { WideTerm, terms_that_fit, wide_terms }
 
 fn check_fixing(terms: [Term], switch_count: Size) {
@@ -33,6 +33,10 @@ test "the same holds where many terms overlap" (seed: u64) {
   check_fixing(random_terms(seed, 6, 20, 4), 6)
 }
 
+test "the same holds where terms have most of the switches" (seed: u64) {
+  check_fixing(random_terms(seed, 10, 6, 1) + random_terms(seed, 10, 8, 60), 10)
+}
+
 test "the same holds for large weights" (wide: List<WideTerm>) {
   check_fixing(terms_that_fit(wide_terms(wide)), few)
 }
@@ -41,6 +45,17 @@ test "when two switches tie, they aren't both fixed on" {
   fixing = fix_evident(Score.of([term(-1, [0]), term(-1, [1]), term(1, [0, 1])]))
   expect fixing.fixed == Map.of_pairs([(0, true), (1, false)])
   expect fixing.rest == Score.constant(-1) and fixing.complete([]) == [0]
+}
+
+test "a switch that a long term leaves tied is fixed off" {
+  switches = numbers(0, each(2..40))
+  fixing = fix_evident(Score.of(switches.map(switch => term(-1, [switch])) + [term(1, switches)]))
+  expect fixing.complete([]) == switches[..switches.size - 1] and fixing.rest.degree() == 0
+}
+
+test "the other switches of a long term that's lost are fixed off" {
+  fixing = fix_evident(Score.of([term(2, [0]), term(-1, numbers(0, each(1..40)))]))
+  expect fixing.complete([]).is_empty() and fixing.rest == Score.zero()
 }
 
 test "a switch with no evident setting is left alone" {
