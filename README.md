@@ -46,7 +46,7 @@ demo/main.stet packs for a hike, with a weight limit and a helper switch. Build 
 
 Some conditions have no short polynomial. `any_of` n switches has 2^n - 1 terms, so past about 20 it will use up your memory. To require one of many, use `at_least(count(switches), 1, edit switch_count)`, which stays in pairs.
 
-On a million random terms, bench/main.stet took 0.3 s to add them up, 1.5 s to fix switches and 5 s to reduce them, in 700 MB. Fixing takes time as the square of a term's length, which is about a second for one term of 10,000 switches.
+On a million random terms, bench/main.stet took 0.3 s to add them up, 1.5 s to fix switches and 5 s to reduce them, in 700 MB. Fixing one term of a million switches took 1.3 s.
 
 ## What's proved
 ### The answers

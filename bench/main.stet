@@ -24,6 +24,8 @@ fn random_terms(count: Size, switch_count: Size) -> List<Term> {
   })
 }
 
+fn long_term(length: Size) -> Score { Score.of([Term { weight: -1, switches: numbers(length) }]) }
+
 // Each switch only becomes evident once the next one is fixed, and all share a term with switch 0.
 fn chain(length: Size) -> Score {
   var terms: List<Term> = [Term { weight: -9, switches: [length] }]
@@ -76,7 +78,6 @@ fn run(size: Size) {
     reduce(any_of(numbers(16).map(switch => is_on(switch))).score, 16).helpers.size
   })
 
-  long = Score.of([Term { weight: -1, switches: numbers(size / 100) }])
-  timed("switches fixed in one long term", () => fix_evident(long).fixed.size)
-  timed("helpers for one long term", () => reduce(long, size / 100).helpers.size)
+  timed("switches fixed in one long term", () => fix_evident(long_term(size)).fixed.size)
+  timed("helpers for one long term", () => reduce(long_term(size / 100), size).helpers.size)
 }

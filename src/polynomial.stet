@@ -188,8 +188,11 @@ pub proof fn constant_and_spread(polynomial: Polynomial) {
   }
 }
 
-// The order in which a setting has its switches doesn't matter.
+// Only the polynomial's own switches matter, and not the order in which a setting has them.
 pub proof fn same_value(polynomial: Polynomial, a: SpecSet<Switch>, b: SpecSet<Switch>) {
-  require every switch: Switch { a.has(switch) == b.has(switch) }
+  require every group, _ in polynomial.weights {
+    every switch in group { a.has(switch) == b.has(switch) }
+  }
+
   claim polynomial.at(a) == polynomial.at(b)
 }
