@@ -1,7 +1,8 @@
-// Fixing has to take time in proportion to the terms' total length. These scores are large enough
+// A call has to take time in proportion to the terms' total length. These scores are large enough
 // that a test runs out of time if it takes the square.
 
 import scores { Score, Term }
+import scores/conditions { all_of, all_on, both, is_off, is_on }
 import scores/fixing { fix_evident }
 import ./model { numbers, term }
 
@@ -38,4 +39,11 @@ test "many long terms that overlap are fixed in good time" {
   count = 1200
   fixing = fix_evident(Score.of(numbers(0, count).map(first => term(-1, numbers(first, count)))))
   expect fixing.complete([]) == numbers(0, count) and fixing.rest == Score.constant(-count)
+}
+
+test "a great many switches are joined in good time, wherever another condition comes" {
+  switches = numbers(1, 100_000)
+  var parts = switches.map(switch => is_on(switch))
+  parts.insert(each(0, switches.size / 2, switches.size), is_off(0))
+  expect all_of(parts) == both(all_on(switches), is_off(0))
 }
