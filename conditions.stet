@@ -10,6 +10,7 @@ must not panic
 must terminate
 
 import ./scores { Score, Switch, Term, TooLarge, is_too_large }
+import ./src/groups { is_all_on }
 import ./src/polynomial { size_of }
 
 // Two conditions are `==` exactly when they hold for the same settings.
@@ -166,16 +167,46 @@ pub fn all_of(parts: [Condition]) -> Condition fails TooLarge {
   spec most = most_for_all(parts)
   claim if fails { most > Int.max_value() } else { result.magnitude() <= most }
 
-  var all = constant(true)
+  // A run of parts that only ask for switches to be on is multiplied in at once. One at a time,
+  // they would take the square of the run's length.
+  var all = constant(true), run = List<Switch>()
   for at, part in parts {
     invariant all.magnitude() <= most_for_all(parts[..at])
+    invariant every on: SpecSet<Switch> {
+      (all.holds_at(on) and is_all_on(run, on)) == every done in parts[..at] { done.holds_at(on) }
+    }
 
     proof fewer_parts_need_less(parts, at + 1)
-    prove all.magnitude() * part.magnitude() <= most_for_all(parts[..at + 1])
-    all = both(all, part)
+    if part.as_all_on() is some(switches) {
+      run.append(switches)
+    } else {
+      all = all.with_all_on(run)
+      prove all.magnitude() * part.magnitude() <= most_for_all(parts[..at + 1])
+      all = both(all, part)
+      run.clear()
+    }
   }
 
-  all
+  all.with_all_on(run)
+}
+
+// Returns the switches if the condition is just that they're all on.
+fn Condition.as_all_on(self) -> List<Switch>? {
+  claim if result is some(switches) {
+    every on: SpecSet<Switch> { @holds_at(on) == is_all_on(switches, on) }
+  }
+
+  [Term { weight: 1, switches }] = @score.terms() else return none
+  switches
+}
+
+fn Condition.with_all_on(take self, switches: [Switch]) -> Condition fails TooLarge {
+  claim succeeds and result.magnitude() <= (old self).magnitude()
+  claim succeeds and every on: SpecSet<Switch> {
+    result.holds_at(on) == ((old self).holds_at(on) and is_all_on(switches, on))
+  }
+
+  if switches.is_empty() { self } else { both(self, all_on(switches)) }
 }
 
 // Never holds if the list is empty.
