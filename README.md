@@ -78,7 +78,7 @@ A score's *magnitude* is the sum of the sizes of its weights, and its *spread* i
 ### No panics, and no endless loops
 No input makes a call panic or overflow, and every call ends. That leaves out running out of memory, and doesn't say how long a call takes.
 
-`stet add` still counts 2 guards and 2 loops, which the proofs rule out: the counters in src/pair_counts.stet, and the main loops of fixing and reduction. To have the same proved of your own function, put `claim never panics` and `claim terminates` on it, as slow/add_to_project.sh does. Stet doesn't accept these calls under a `must not panic` or `must terminate` line in your own file.
+To have the same proved of your own code, write `must terminate` in its file and `claim never panics` on its functions, as slow/add_to_project.sh does. Stet accepts these calls under `must only panic explicitly`, but not under `must not panic`.
 
 ## What's only tested
 The tests mostly compare with a plain model that tries every setting of a few switches, with weights of every size. They cover:
@@ -90,4 +90,4 @@ The tests mostly compare with a plain model that tries every setting of a few sw
 - that equal scores are fixed and reduced in the same way;
 - printing.
 
-The gate doesn't run slow/add_to_project.sh, so run it after you change a proof. It checks that `stet add` can prove the package without the saved proofs in proofs/found/.
+The gate doesn't run slow/add_to_project.sh, so run it after you change a proof. It checks that `stet add` can prove the package without the saved proofs in proofs/found/, and reports no unproved guard or loop.

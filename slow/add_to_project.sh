@@ -11,9 +11,12 @@ export STET_CACHE="$work/cache"
 
 stet new "$work/user" tool empty
 cd "$work/user"
-stet add "$package" local/scores
+stet add "$package" local/scores > "$work/added" 2>&1 || { cat "$work/added"; exit 1; }
+if grep -E 'unproved guard|may not terminate' "$work/added"; then exit 1; fi
 
 cat > src/main.stet <<'STET'
+must terminate
+
 import local/scores { Score }
 import local/scores/conditions { any_of, is_off, is_on }
 import local/scores/fixing { fix_evident }
@@ -22,7 +25,6 @@ import local/scores/penalties { at_least, at_most_one, exactly_one, strict_weigh
 
 fn describe(weight: Int) -> Text {
   claim never panics
-  claim terminates
 
   amount = Score.weighted([(0, weight), (1, 2)]).substitute(1, any_of([is_on(2), is_off(3)]))
   var switch_count: Size = 4

@@ -175,7 +175,8 @@ fn Fixer.add_term(edit self, group: List<Switch>, weight: Int) {
 
 fn Fixer.fix(edit self, switch: Switch, is_on: Bool) {
   proved require @positions.has(switch), @knows_what_lags()
-  claim @knows_what_lags() and @keeps_up_with(old self) and @positions.size < old @positions.size
+  claim @knows_what_lags() and @keeps_up_with(old self)
+  claim @positions.size < old @positions.size
   claim every other: Switch {
     @fixed.get(other) == if other == switch { is_on } else { (old @fixed).get(other) }
   }
@@ -209,12 +210,8 @@ fn Fixer.fix(edit self, switch: Switch, is_on: Bool) {
 fn Fixer.catch_up(edit self) -> Bool {
   proved require @knows_what_lags()
   claim @knows_what_lags() and @keeps_up_with(old self)
-  claim if result {
-    @backlog.size < old @backlog.size
-  } else {
-    @lags.is_empty() and identical(self, old self)
-  }
-
+  claim if result { @backlog.size < old @backlog.size }
+  claim result or (@lags.is_empty() and identical(self, old self))
   claim every on: SpecSet<Switch> {
     if respects(on, @fixed) { @at(on) == (old self).at(on) }
   }
@@ -276,7 +273,8 @@ fn Worklist.add(edit self, group: [Switch]) {
 }
 
 fn Worklist.next(edit self) -> Switch? {
-  claim if result is none { @waiting.is_empty() } else { @order.size < old @order.size }
+  claim if result is none { @waiting.is_empty() }
+  claim if result is not none { @order.size < old @order.size }
   claim every switch in old @waiting { @waiting.has(switch) or result == switch }
 
   switch = try @order.pop_front()

@@ -9,8 +9,9 @@ const counted_switches = 12
 
 pub type Pair = (Switch, Switch)
 
-// The positions may include terms that no longer have the pair.
-data Tally { count: Int = 0, positions: List<Size> = [] }
+// The positions may include terms that no longer have the pair. The count isn't changed by `+= 1`
+// or `-= 1`, which `stet add` reports as unproved guards whatever is proved of them.
+data Tally { count: Size = 0, positions: List<Size> = [] }
 
 pub type PairCounts {
   tallies: Map<Pair, Tally> = Map(),
@@ -63,7 +64,7 @@ fn PairCounts.raise(edit self, pair: Pair, position: Size) {
   claim every other: Pair { @is_raised_from(old self, other, position, other == pair) }
 
   edit tally = @tallies.get_or_insert(pair, Tally {})
-  tally.count += 1
+  tally.count = Size(tally.count + 1)
   tally.positions.push(position)
   @changed.add(pair)
 }
@@ -98,7 +99,7 @@ fn PairCounts.lower(edit self, pair: Pair) {
   claim every other: Pair { @is_lowered_from(old self, other, other == pair) }
 
   edit tally = @tallies.get(pair) else never
-  tally.count -= 1
+  tally.count = Size(tally.count - 1)
   if tally.count == 0 { @tallies.swap_remove(pair) } else { @changed.add(pair) }
 }
 

@@ -72,7 +72,8 @@ pub fn reduce(score: Score, switch_count: Size) -> (Score, List<Helper>)
   // Only the finished score has to fit, since a penalty may cancel some of the other terms.
   var helpers = List<Helper>(), reduced = Polynomial(), new_count = switch_count
   while terms.next_pair() is some(((first, second), positions)) {
-    decreases excess(terms.list)
+    // The terms' excess runs out long before the numbers do, but `stet add` can't see that.
+    decreases number_limit - new_count
     invariant are_below(terms.list, new_count) and is_in_pairs(reduced, new_count)
     invariant reduced.magnitude <= helpers.size * 8 * Int.max_value()
     invariant reduced.magnitude + 8 * most_penalties(terms.list) <= 8 * most_penalties(original)
