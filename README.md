@@ -56,7 +56,7 @@ These hold for all scores and settings, whenever the call succeeds.
 - A condition is 1 when its logic says that it holds, and otherwise 0.
 - A penalty is 0 when its rule is kept, and at least 1 when it's broken. For a limit, some setting of the slack switches makes a kept rule 0, and none makes a broken one 0. `strict_weight` is more than the gap between any two values of the score.
 - The effect of a flip is the score after it minus the score before it.
-- No setting gets worse when the fixed switches are put as `fix_evident` fixed them, so an optimum is kept. The rest has the values that the score has with those switches fixed, and no switch in it is evident.
+- No setting gets worse when the fixed switches are put as `fix_evident` fixed them, so an optimum is kept. The rest has the values that the score has with those switches fixed, and no switch in it is evident. Each of the score's switches is either fixed or in the rest, and no other switch is.
 - After reduction, no term has more than two switches. For each setting of your switches, the helpers that `with_helpers` picks give exactly the original score, and any other setting of the helpers gives more.
 - The tables have the same values as the reduced score. Their switches are all below their `switch_count`, and their entries are in order, with no repeats.
 - **The whole path,** in proved.stet. Take an objective and any number of upper and lower limits, all on your own switches. Add the limits at the strict weight, fix and reduce. If any setting keeps all the limits, then a best answer for the tables reads back as the best such setting. With other kinds of rule, the proof only shows that it's a best setting for the score that you built.
@@ -85,7 +85,7 @@ The tests mostly compare with a plain model that tries every setting of a few sw
 - that `reduce` is refused only if its answer doesn't fit, and that a limit isn't refused for the size of a constant that's near it;
 - exactly how much a broken counting rule or limit costs, and how many slack switches a limit takes;
 - the whole path with conditions, counts and targets among the rules, and with rules that can't all be kept;
-- that each of a score's switches is either fixed or in the rest;
+- that a switch which is evidently as good either way is fixed off, and that long terms don't slow fixing or `all_of`;
 - which pairs get helpers, and exactly what their penalties are;
 - that equal scores are fixed and reduced in the same way;
 - printing.

@@ -7,8 +7,8 @@ must terminate
 
 import ./scores { Score, Switch }
 import ./src/effect_ranges { has_nothing_evident }
-import ./src/fixer
-import ./src/groups { group_of }
+import ./src/fixer { is_split }
+import ./src/groups { group_of, is_group }
 import ./src/substitution { overridden }
 
 // Each of the score's switches is either fixed, as on (true) or off (false), or still in the rest.
@@ -25,12 +25,16 @@ pub fn fix_evident(score: Score) -> Fixing {
 
   claim has_nothing_evident(result.rest.polynomial)
 
+  // None of your switches goes missing, and none that isn't in the score is set for you.
+  claim is_split(score.polynomial, result.fixed, result.rest.polynomial)
+
   fixed = fixer.evident_settings(score)
   Fixing { rest: score.given(fixed), fixed }
 }
 
 // Turns a setting for the rest into one for the whole score, which has the same value.
 pub fn Fixing.complete(self, on: [Switch]) -> List<Switch> {
+  claim is_group(result)
   claim every switch: Switch {
     result.has(switch) == overridden(SpecSet.of(on), @fixed).has(switch)
   }

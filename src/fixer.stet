@@ -11,6 +11,7 @@ import ./effect_ranges { values_decide_what_is_evident }
 import ./groups { Switch, is_group }
 import ./polynomial { Polynomial, same_value, share, size_of }
 import ./substitution { overridden, with_switch }
+import ./uniqueness { values_decide_terms }
 
 // A term is rewritten as soon as one in this many of its switches is fixed.
 const rewrite_ratio = 8
@@ -50,13 +51,19 @@ pub fn evident_settings(score: Score) -> Map<Switch, Bool> {
   claim every on: SpecSet<Switch> { score.at(overridden(on, result)) <= score.at(on) }
 
   claim every rest: Polynomial {
-    if is_rest_of(rest, score, result) { has_nothing_evident(rest) }
+    if is_rest_of(rest, score, result) {
+      has_nothing_evident(rest) and is_split(score.polynomial, result, rest)
+    }
   }
 
   var fixer = Fixer(score)
   loop {
     decreases (fixer.positions.size, fixer.backlog.size, fixer.pending.order.size)
     invariant fixer.knows_what_lags() and every switch: Switch { fixer.is_seen_to(switch) }
+    invariant every switch: Switch {
+      score.polynomial.has(switch) == (fixer.fixed.has(switch) or fixer.positions.has(switch))
+    }
+
     invariant every on: SpecSet<Switch> {
       if respects(on, fixer.fixed) { fixer.at(on) == score.at(on) }
     }
@@ -85,13 +92,20 @@ pub fn evident_settings(score: Score) -> Map<Switch, Bool> {
   }
 
   prove has_nothing_evident(fixer.ranges.polynomial)
+  prove every switch: Switch {
+    fixer.ranges.polynomial.has(switch) == fixer.positions.has(switch)
+  }
+
   prove every on: SpecSet<Switch> { fixer.at(on) == fixer.at(overridden(on, fixer.fixed)) } by {
     same_value(fixer.ranges.polynomial, on, overridden(on, fixer.fixed))
   }
 
   prove every rest: Polynomial {
-    if is_rest_of(rest, score, fixer.fixed) { has_nothing_evident(rest) }
+    if is_rest_of(rest, score, fixer.fixed) {
+      has_nothing_evident(rest) and is_split(score.polynomial, fixer.fixed, rest)
+    }
   } by {
+    values_decide_terms(fixer.ranges.polynomial, rest)
     values_decide_what_is_evident(fixer.ranges.polynomial, rest)
   }
 
@@ -132,10 +146,18 @@ pub spec fn is_rest_of(rest: Polynomial, score: Score, fixed: Map<Switch, Bool>)
   every on: SpecSet<Switch> { rest.at(on) == score.at(overridden(on, fixed)) }
 }
 
+// Each switch of the whole is either fixed or in the rest, and no other switch is.
+pub spec fn is_split(whole: Polynomial, fixed: Map<Switch, Bool>, rest: Polynomial) -> Bool {
+  every switch: Switch {
+    Int(whole.has(switch)) == Int(fixed.has(switch)) + Int(rest.has(switch))
+  }
+}
+
 // The terms are taken in their listed order, so that equal scores break ties in the same way.
 fn Fixer.new(score: Score) -> Fixer {
   claim every on: SpecSet<Switch> { result.at(on) == score.at(on) }
   claim result.fixed.is_empty() and every switch: Switch { result.is_seen_to(switch) }
+  claim every switch: Switch { result.positions.has(switch) == score.polynomial.has(switch) }
 
   terms = score.terms()
   var fixer = Fixer {
@@ -149,6 +171,10 @@ fn Fixer.new(score: Score) -> Fixer {
   }
 
   for at, term in terms {
+    invariant every switch: Switch {
+      fixer.positions.has(switch) == any each in terms[..at] { each.switches.has(switch) }
+    }
+
     invariant fixer.magnitude() <= terms[..at].sum(each => size_of(each.weight))
     invariant every on: SpecSet<Switch> {
       fixer.at(on) == terms[..at].sum(each => share(each.switches, each.weight, on))
@@ -177,6 +203,10 @@ fn Fixer.fix(edit self, switch: Switch, is_on: Bool) {
   proved require @positions.has(switch), @knows_what_lags()
   claim @knows_what_lags() and @keeps_up_with(old self)
   claim @positions.size < old @positions.size
+  claim every other: Switch {
+    @positions.has(other) == (other != switch and (old @positions).has(other))
+  }
+
   claim every other: Switch {
     @fixed.get(other) == if other == switch { is_on } else { (old @fixed).get(other) }
   }
