@@ -55,7 +55,7 @@ These hold for all scores and settings, whenever the call succeeds.
 - Two scores are `==` exactly when they agree on every setting, and then `terms()` lists identical terms, which add up to the score. `switches()` lists just the switches that can change its value.
 - A condition is 1 when its logic says that it holds, and otherwise 0.
 - A penalty is 0 when its rule is kept, and at least 1 when it's broken. For a limit, some setting of the slack switches makes a kept rule 0, and none makes a broken one 0. `strict_weight` is more than the gap between any two values of the score.
-- The effect of a flip is the score after it minus the score before it.
+- The effect of a flip is the score after it minus the score before it. `flip_effects` has an entry for each of the score's switches, in order, and no others.
 - No setting gets worse when the fixed switches are put as `fix_evident` fixed them, so an optimum is kept. The rest has the values that the score has with those switches fixed, and no switch in it is evident. Each of the score's switches is either fixed or in the rest, and no other switch is.
 - After reduction, no term has more than two switches. For each setting of your switches, the helpers that `with_helpers` picks give exactly the original score, and any other setting of the helpers gives more.
 - The tables have the same values as the reduced score. Their switches are all below their `switch_count`, and their entries are in order, with no repeats.

@@ -329,8 +329,15 @@ pub fn Score.flip_effects(self, on: [Switch]) -> Map<Switch, Int> {
     (result.get(switch) else 0) == @at(flipped(SpecSet.of(on), switch)) - @at(SpecSet.of(on))
   }
 
+  claim result.keys() == @switches()
+
+  switches = @switches()
   var effects = Map<Switch, Int>()
-  for switch in @switches() { effects[switch] = 0 }
+  for at, switch in switches {
+    invariant effects.keys() == switches[..at]
+
+    effects[switch] = 0
+  }
 
   flips.add_effects(edit effects, @polynomial, on)
   effects
@@ -377,6 +384,7 @@ pub proof fn equal_scores_list_the_same_terms(a: Score, b: Score) {
 // Returns the switches that can affect the score, in ascending order.
 pub fn Score.switches(self) -> List<Switch> {
   claim is_group(result)
+  claim every switch: Switch { result.has(switch) == @polynomial.has(switch) }
   claim every switch: Switch {
     result.has(switch) == any on: SpecSet<Switch> { @at(on) != @at(on.without(switch)) }
   }

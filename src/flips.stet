@@ -35,7 +35,9 @@ pub fn effect(polynomial: Polynomial, switch: Switch, switches_on: [Switch]) -> 
 // Adds the effect of flipping each switch to its entry, in one pass over the terms.
 pub fn add_effects(edit effects: Map<Switch, Int>, polynomial: Polynomial, switches_on: [Switch]) {
   proved require has_room(effects, polynomial.magnitude)
+  proved require every switch: Switch { effects.has(switch) or not polynomial.has(switch) }
   spec setting = SpecSet.of(switches_on)
+  claim effects.keys() == (old effects).keys()
   claim every switch: Switch {
     (effects.get(switch) else 0) - ((old effects).get(switch) else 0)
       == polynomial.at(flipped(setting, switch)) - polynomial.at(setting)
@@ -76,15 +78,15 @@ spec fn term_change(group: [Switch], weight: Int, switch: Switch, on: Set<Switch
 // just one of its switches is off.
 fn add_term_effects(edit effects: Map<Switch, Int>, group: [Switch], weight: Int, on: Set<Switch>) {
   proved require is_group(group), has_room(effects, size_of(weight))
+  proved require every switch in group { effects.has(switch) }
+  claim effects.keys() == (old effects).keys()
   claim every switch: Switch {
     (effects.get(switch) else 0) - ((old effects).get(switch) else 0)
       == term_change(group, weight, switch, on)
   }
 
   if group.find_where(switch => not on.has(switch)) is some(first_off) {
-    if group[first_off + 1..].all(switch => on.has(switch)) {
-      effects.get_or_insert(group[first_off], 0) += weight
-    }
+    if group[first_off + 1..].all(switch => on.has(switch)) { effects[group[first_off]] += weight }
 
     return
   }
@@ -95,6 +97,6 @@ fn add_term_effects(edit effects: Map<Switch, Int>, group: [Switch], weight: Int
         == ((old effects).get(other) else 0) - if group[..at].has(other) { weight } else { 0 }
     }
 
-    effects.get_or_insert(switch, 0) -= weight
+    effects[switch] -= weight
   }
 }
