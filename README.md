@@ -54,12 +54,12 @@ These hold for all scores and settings, whenever the call succeeds.
 - Adding, subtracting, scaling, multiplying and substituting give exactly the values that they should. An `add` that fails changes nothing.
 - Two scores are `==` exactly when they agree on every setting, and then `terms()` lists identical terms, which add up to the score. `switches()` lists just the switches that can change its value.
 - A condition is 1 when its logic says that it holds, and otherwise 0.
-- A penalty is 0 when its rule is kept, and at least 1 when it's broken. For a limit, some setting of the slack switches makes a kept rule 0, and none makes a broken one 0. `strict_weight` is more than the gap between any two values of the score.
+- A penalty is 0 when its rule is kept, and at least 1 when it's broken. For a count or a target it's exactly the square of the distance, and for `at_most_one` the number of pairs that are on. For a limit, some setting of the slack switches makes a kept rule 0, and none makes a broken one 0. `strict_weight` is more than the gap between any two values of the score.
 - The effect of a flip is the score after it minus the score before it. `flip_effects` has an entry for each of the score's switches, in order, and no others.
 - No setting gets worse when the fixed switches are put as `fix_evident` fixed them, so an optimum is kept. The rest has the values that the score has with those switches fixed, and no switch in it is evident. Each of the score's switches is either fixed or in the rest, and no other switch is.
 - After reduction, no term has more than two switches. For each setting of your switches, the helpers that `with_helpers` picks give exactly the original score, and any other setting of the helpers gives more.
 - The tables have the same values as the reduced score. Their switches are all below their `switch_count`, and their entries are in order, with no repeats.
-- **The whole path,** in proved.stet. Take an objective and any number of upper and lower limits, all on your own switches. Add the limits at the strict weight, fix and reduce. If any setting keeps all the limits, then a best answer for the tables reads back as the best such setting. With other kinds of rule, the proof only shows that it's a best setting for the score that you built.
+- **The whole path,** in proved.stet. Take an objective, any number of upper and lower limits, and a sum of other penalties that's never negative, all on your own switches. Add the penalties at the strict weight, fix and reduce. If any setting keeps all the limits and makes that sum 0, then a best answer for the tables reads back as the best such setting.
 
 ### When a call has to succeed
 A score's *magnitude* is the sum of the sizes of its weights, and its *spread* is the same without the constant. A number *fits* if it's at most 2^63 - 1. For a limit and for `reduce`, the score also has to be on switches below the count that you give, or the call is refused, and there have to be numbers left below 2^56 for the most switches that it could add: 63 for a limit, and for `reduce`, one for each switch of a term past its second.
@@ -83,8 +83,8 @@ To have the same proved of your own code, write `must terminate` in its file and
 ## What's only tested
 The tests mostly compare with a plain model that tries every setting of a few switches, with weights of every size. They cover:
 - that `reduce` is refused only if its answer doesn't fit, and that a limit isn't refused for the size of a constant that's near it;
-- exactly how much a broken counting rule or limit costs, and how many slack switches a limit takes;
-- the whole path with conditions, counts and targets among the rules, and with rules that can't all be kept;
+- exactly how much a broken limit costs, and how many slack switches a limit takes;
+- the whole path with rules that can't all be kept;
 - that a switch which is evidently as good either way is fixed off, and that long terms don't slow fixing or `all_of`;
 - which pairs get helpers, and exactly what their penalties are;
 - that equal scores are fixed and reduced in the same way;

@@ -73,7 +73,8 @@ pub fn equal_to(amount: Score, target: Int) -> Score fails TooLarge {
 pub fn exactly(wanted: Int, switches: [Switch]) -> Score fails TooLarge {
   claim if succeeds {
     every on: SpecSet<Switch> {
-      charges_unless(result.at(on), count_on(switches, on) == wanted)
+      result.at(on) == (count_on(switches, on) - wanted) * (count_on(switches, on) - wanted)
+        and charges_unless(result.at(on), count_on(switches, on) == wanted)
     }
   }
 
@@ -88,7 +89,10 @@ pub fn exactly(wanted: Int, switches: [Switch]) -> Score fails TooLarge {
 
 pub fn exactly_one(switches: [Switch]) -> Score fails TooLarge {
   claim if succeeds {
-    every on: SpecSet<Switch> { charges_unless(result.at(on), count_on(switches, on) == 1) }
+    every on: SpecSet<Switch> {
+      result.at(on) == (count_on(switches, on) - 1) * (count_on(switches, on) - 1)
+        and charges_unless(result.at(on), count_on(switches, on) == 1)
+    }
   }
 
   spec most = switches.size + 1
@@ -100,7 +104,10 @@ pub fn exactly_one(switches: [Switch]) -> Score fails TooLarge {
 // Costs 1 for each pair of the switches that are both on.
 pub fn at_most_one(switches: [Switch]) -> Score fails TooLarge {
   claim if succeeds {
-    every on: SpecSet<Switch> { charges_unless(result.at(on), count_on(switches, on) <= 1) }
+    every on: SpecSet<Switch> {
+      2 * result.at(on) == count_on(switches, on) * (count_on(switches, on) - 1)
+        and charges_unless(result.at(on), count_on(switches, on) <= 1)
+    }
   }
 
   spec most = switches.size
@@ -112,6 +119,7 @@ pub fn at_most_one(switches: [Switch]) -> Score fails TooLarge {
     invariant earlier.magnitude() <= at and pairs.magnitude() <= at * at
     invariant every on: SpecSet<Switch> {
       earlier.at(on) == distinct[..at].count(each => on.has(each))
+        and 2 * pairs.at(on) == earlier.at(on) * (earlier.at(on) - 1)
         and charges_unless(pairs.at(on), earlier.at(on) <= 1)
     }
 

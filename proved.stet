@@ -1,4 +1,4 @@
-// Claims about the whole path, from an objective and its limits to the answer that's read back.
+// Claims about the whole path, from an objective and its rules to the answer that's read back.
 // These functions make the calls that a user would, and nothing calls them.
 
 must not panic
@@ -123,15 +123,23 @@ proof fn free_together(
   }
 }
 
-// If any setting keeps all the limits, then the best answer for the tables keeps them too, and no
-// setting that keeps them has a lower objective.
-pub fn solve_within(objective: Score, limits: [Limit], own_count: Size, answer: [Switch]) -> Solved
-    fails TooLarge | NumberingError {
+// If any setting keeps all the rules, then the best answer for the tables keeps them too, and no
+// setting that keeps them has a lower objective. `others` is the sum of the penalties that need no
+// slack, such as those for conditions, counts and targets, so it's 0 when those rules are kept.
+pub fn solve_within(
+  objective: Score,
+  limits: [Limit],
+  others: Score,
+  own_count: Size,
+  answer: [Switch],
+) -> Solved fails TooLarge | NumberingError {
   proved require stays_below(objective, own_count), are_counted(limits, own_count)
+  proved require stays_below(others, own_count), every on: SpecSet<Switch> { others.at(on) >= 0 }
   claim if succeeds and is_best(result.tables, answer) {
     every on: SpecSet<Switch> {
-      if are_kept(limits, on) {
+      if are_kept(limits, on) and others.at(on) == 0 {
         are_kept(limits, SpecSet.of(result.setting))
+          and others.at(SpecSet.of(result.setting)) == 0
           and objective.at(SpecSet.of(result.setting)) <= objective.at(on)
       }
     }
@@ -140,19 +148,20 @@ pub fn solve_within(objective: Score, limits: [Limit], own_count: Size, answer: 
   var switch_count = own_count
   penalty = penalty_for(limits, edit switch_count)
   weight = strict_weight(objective)
-  score = objective.plus(penalty.scaled(weight))
+  score = objective.plus(others.plus(penalty).scaled(weight))
   solved = solve(score, switch_count, answer)
 
   spec chosen = SpecSet.of(solved.setting)
   prove every on: SpecSet<Switch> {
-    if is_best(solved.tables, answer) and are_kept(limits, on) {
+    if is_best(solved.tables, answer) and are_kept(limits, on) and others.at(on) == 0 {
       score.at(chosen) <= objective.at(on)
     }
   } by {
     prove can_be_free(penalty, on, own_count)
   }
 
-  // Breaking a limit costs the strict weight, which is more than the objective could gain.
-  prove score.at(chosen) >= objective.at(chosen) + if are_kept(limits, chosen) { 0 } else { weight }
+  // Breaking a rule costs the strict weight, which is more than the objective could gain.
+  spec is_allowed = are_kept(limits, chosen) and others.at(chosen) == 0
+  prove score.at(chosen) >= objective.at(chosen) + if is_allowed { 0 } else { weight }
   solved
 }
