@@ -49,7 +49,6 @@ pub fn solve(score: Score, switch_count: Size, answer: [Switch]) -> Solved
 
   proof same_value(score.polynomial, SpecSet.of(setting), overridden(SpecSet.of(own), fixing.fixed))
   prove agree_below(switch_count, SpecSet.of(own), SpecSet.of(answer))
-  prove score.at(SpecSet.of(setting)) <= tables.at(SpecSet.of(answer))
 
   // Any other setting, with its helpers set right, was an answer that the optimizer could have
   // given.

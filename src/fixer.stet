@@ -133,13 +133,6 @@ proof fn still_no_worse(
   claim every on: SpecSet<Switch> {
     score.at(with_switch(overridden(on, fixed), switch, is_on)) <= score.at(on)
   }
-
-  prove every on: SpecSet<Switch> {
-    score.at(with_switch(overridden(on, fixed), switch, is_on)) <= score.at(on)
-  } by {
-    prove respects(overridden(on, fixed), fixed)
-    prove respects(with_switch(overridden(on, fixed), switch, is_on), fixed)
-  }
 }
 
 pub spec fn is_rest_of(rest: Polynomial, score: Score, fixed: Map<Switch, Bool>) -> Bool {

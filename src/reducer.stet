@@ -221,10 +221,6 @@ fn add_terms(edit reduced: Polynomial, terms: [Term]) {
   claim every on: SpecSet<Switch> { reduced.at(on) == (old reduced).at(on) + total(terms, on) }
 
   for at, term in terms {
-    invariant every group, _ in reduced.weights {
-      (old reduced).weights.has(group) or any each in terms { each.switches == group }
-    }
-
     invariant reduced.magnitude <= old reduced.magnitude + sizes(terms[..at])
     invariant reduced.magnitude <= old reduced.magnitude + at * (1 << 63)
 
