@@ -33,8 +33,9 @@ demo/main.stet packs for a hike, with a weight limit and a helper switch. Build 
 ## Using it
 - **A switch is a number** from 0, and a list of them is a `List<Switch>`. A setting is the list of the switches that are on.
 - **Lower is better.** To look for the highest value, use `negated()` before you add penalties, fix or reduce.
-- **Weights are exact.** A call fails with `TooLarge` if the sizes of a score's weights would add up to more than 2^63 - 1.
+- **Weights are exact.** A call fails with `TooLarge` if the sizes of a score's weights would add up to more than 2^63 - 1. A limit's penalty is a square, which the strict weight then multiplies, so use the coarsest units that you can. An optimizer that uses floats is only exact up to 2^53.
 - **You say how many switches you have,** and new ones are numbered from there. Keep a `var switch_count: Size`, let `at_most` and `at_least` raise it, and pass it to `reduce` last.
+- **An answer still has the limits' slack switches,** since `without_helpers` only removes those of `reduce`. Skip the numbers past your own. If the optimizer isn't exact, it may keep a limit and still set its slack wrongly, so test the amount and not the penalty.
 
 | Module | What it has |
 |-|-|
@@ -44,9 +45,9 @@ demo/main.stet packs for a hike, with a weight limit and a helper switch. Build 
 | `scores/fixing` | `fix_evident`, whose result has `fixed`, `rest` and `complete`. |
 | `scores/pairs` | `reduce`, whose result has `score`, `tables`, `helpers`, `with_helpers` and `without_helpers`. |
 
-Some conditions have no short polynomial. `any_of` n switches has 2^n - 1 terms, so past about 20 it will use up your memory. To require one of many, use `at_least(count(switches), 1, edit switch_count)`, which stays in pairs.
+Some conditions have no short polynomial. `any_of` n switches has 2^n - 1 terms, and `all_of` n `is_off`s has 2^n, so past about 20 they will use up your memory. To require one of many, use `at_least(count(switches), 1, edit switch_count)`, which stays in pairs.
 
-On a million random terms, bench/main.stet took 0.3 s to add them up, 1.5 s to fix switches and 5 s to reduce them, in 700 MB. Fixing one term of a million switches took 1.3 s.
+On a million random terms, bench/main.stet took 0.3 s to add them up, 1.5 s to fix switches and 5 s to reduce them, in 700 MB. Fixing one term of a million switches took 1.3 s. Reducing takes time as the square of a term's length, which is about 4 s for 100,000 switches.
 
 ## What's proved
 ### The answers

@@ -148,7 +148,8 @@ pub fn Reduction.with_helpers(self, on: [Switch]) -> List<Switch> {
   setting.keys()
 }
 
-// Returns your own switches from an optimizer's answer, in ascending order.
+// Returns your own switches from an optimizer's answer, in ascending order. Those are all that are
+// below the count that `reduce` was given, so they include any limit's slack switches.
 pub fn Reduction.without_helpers(self, on: [Switch]) -> List<Switch> {
   claim is_group(result)
   claim every switch: Switch {
