@@ -1,11 +1,8 @@
 # Notes
 
 ## Open questions about the spec
-- **Which way is best?** The spec speaks of an optimum without a direction. Here lower is better, as it is for most outside optimizers, so a penalty adds to a score. To look for the highest, negate the score first.
-- **How large can a whole number be?** Outside optimizers take 64 bits at most, so a score is refused if the sizes of its weights add up to more than 2^63 - 1. Every value of a score then fits in an Int too. A strict limit reaches that soon, since its penalty is a square times the strict weight. Choosing half of 100 items that each weigh and are worth 12,000 fits, but at 15,000 it's refused. Larger numbers would need weights of any size, which an optimizer would have to round. And one that uses floats rounds weights over 2^53 already, which that example passes by 5,000. Nothing warns of that.
-- **What is "evident"?** Here it's a switch for which the signs and sizes of its own terms show that one setting is never worse, whatever the other switches are. Stronger tests, such as roof duality, would fix more.
-- **Should a score with too many terms be refused?** There's no limit, so `any_of` 23 switches takes 10 s and 2.3 GB, each switch more doubles that, and with 40 the program runs out of memory and gets no error. The alternative is a limit on terms that the caller can raise.
-- **How long can a term be?** Reducing one takes time as the square of its length: 0.1 s for 10,000 switches, and 15 s for 200,000. It needs a helper for nearly every switch, so that's taken to be longer than anyone reduces. The alternative is to shorten terms in place, which would add state to the reducer and its proof.
+- **When is one rule "alone" too large?** A strict rule's penalty is multiplied by a weight that comes from the objective, so its size isn't all its own. Here a rule is named if it's too large with nothing else in the problem. Failing that, and if the objective fits by itself, a strict rule is named if it's too large at the weight that the objective alone calls for. The alternative is to name no rule in that second case, which is the usual way for a budget to be too large.
+- **Should a strict rule that can't be kept still pull the answer toward it?** Here it doesn't, if its amount's bounds or units show that it can't be kept. It's left out of the tables, so that it's never an error however far off it is, and every report lists it as broken. The alternative is to come as close as possible, which could be too large.
 
 ## Rules that must always hold
 1. A score that I build by adding, multiplying or substituting has exactly the value that I'd get by hand, for every setting. If it's too large, I'm told, and if it isn't, it's never refused.
@@ -16,15 +13,27 @@
 6. After reduction no term has more than two switches, and for each setting of my switches, the best setting of the helpers gives exactly my original score. Every switch in the tables is below their switch count.
 7. If my strict rules can all be kept, then the optimizer's best answer reads back as the best setting that keeps them.
 8. No input makes a call panic or run forever, though one can use up my memory.
+9. For any answer to a prepared problem, however poor, the report is exactly true of the names that it lists.
+10. If a problem's strict rules can all be kept, every best answer for its tables keeps them, and no setting that keeps them has a better total. The tables' value there is the total, negated if I want the highest.
+11. A switch, an objective or a rule that's refused leaves the problem as it was, and changing a problem never alters what was prepared from it.
+12. Whatever is too large, in the tables or in a report, is refused and never rounded.
 
 ## Other rules that a user would notice
 - A switch that's listed twice in a term, a setting or a counting rule counts once.
 - A score can't have the weight -2^63, since its size is over the limit.
 - A penalty for a count, a target or a limit is the square of the distance, so it's refused as too large if the amount can be more than about 3 billion from the target or limit, and sooner if it has many switches. The size of the target or limit itself doesn't matter. `at_most_one` costs 1 for each pair that's on.
 - A limit that the amount's bounds always keep is the zero score, and takes no slack switches. A limit that's refused takes none either.
-- A rule that can't be kept isn't an error. Its penalty is at least 1 for every setting, unless it's so far from being kept that it's too large.
+- A penalty for a rule that can't be kept isn't an error. It's at least 1 for every setting, unless it's so far from being kept that it's too large.
+- A switch is evident if the signs and sizes of its own terms show that one setting is never worse, whatever the other switches are.
 - If both settings of a switch are evidently as good, as when its terms have all canceled, it's fixed off.
 - Reduction replaces the pair that's in the most long terms first, and the lowest pair in a tie. It looks at only the first 12 switches of a term at a time, and doesn't promise the fewest helpers.
 - A helper's penalty is 1 more than the larger of the positive and the negative weights that it carries, each summed, so a wrong helper never ties with a right one.
 - A reduction is refused as too large only if the reduced score doesn't fit.
 - `reduce`, `at_most` and `at_least` refuse a score that has a switch at or above the count that they're given.
+- A new problem asks for the lowest of the objective 0, and a later objective replaces an earlier one.
+- Names are compared exactly, so "a", "A" and " a" are three names, and a space isn't an empty one.
+- A strict rule's coarsest unit is the greatest common divisor of its amount's weights, apart from the constant.
+- A priced rule stays in my own units, since its charge does. So it's too large if it can be missed by more than about 3 billion, even if it can't be kept.
+- Strict rules outweigh the objective and all the charges together, so a large priced rule makes the strict ones larger too.
+- A rule that's too large is refused when the problem is prepared, and not when it's added. If several are, the first is named.
+- A report is refused, with the rule's name, if a miss is more than 2^63 - 1.
