@@ -1,0 +1,96 @@
+// States a problem by name: its switches, its objective and its rules.
+
+pub module
+
+must not panic
+must terminate
+
+import ./scores { Score, Switch }
+import ./src/rules { Price, Rule }
+
+// What a rule asks for: `:holds(condition)`, `:at_most(amount, number)`,
+// `:at_least(amount, number)` or `:exactly(amount, number)`.
+pub type Demand = rules.Demand
+
+pub type Problem {
+  internal readonly names: Set<Text> = Set(),
+  internal readonly objective: Score = Score.zero(),
+  internal readonly wants_highest: Bool = false,
+  internal readonly rules: List<Rule> = [],
+  rule_names: Set<Text> = Set(),
+}
+
+pub Problem is Equal
+
+// Why a switch, an objective or a rule was refused. The problem is then as it was.
+pub type ProblemError =
+  | empty_switch_name
+  | empty_rule_name
+  | repeated_switch(Text)
+  | repeated_rule(Text)
+  | price_below_one(Text)
+  | unknown_switch_in_objective(Switch)
+  | unknown_switch_in_rule(Text, Switch)
+
+pub ProblemError is Shown {
+  fn text(self) -> Text {
+    match self {
+      :empty_switch_name => "a switch's name is empty"
+      :empty_rule_name => "a rule's name is empty"
+      :repeated_switch(name) => "there's already a switch named \"{name}\""
+      :repeated_rule(name) => "there's already a rule named \"{name}\""
+      :price_below_one(name) => "the rule \"{name}\" has a price below 1"
+      :unknown_switch_in_objective(switch) => {
+        "the objective uses switch {switch}, which hasn't been added"
+      }
+      :unknown_switch_in_rule(name, switch) => {
+        "the rule \"{name}\" uses switch {switch}, which hasn't been added"
+      }
+    }
+  }
+}
+
+// Returns a problem with no switches and no rules, which asks for the lowest of the objective 0.
+pub fn Problem.new() -> Problem { Problem {} }
+
+// Returns the switch's number, for use in scores and conditions. They count up from 0.
+pub fn Problem.add_switch(edit self, name: Str) -> Switch fails ProblemError {
+  if name.is_empty() { fail :empty_switch_name }
+  if @names.has(name) { fail :repeated_switch(name) }
+  switch = @names.size
+  @names.add(name)
+  switch
+}
+
+// Asks for the lowest of this objective, in place of any earlier one.
+pub fn Problem.minimize(edit self, objective: Score) fails ProblemError {
+  @set_objective(objective, false)
+}
+
+// Asks for the highest of this objective, in place of any earlier one.
+pub fn Problem.maximize(edit self, objective: Score) fails ProblemError {
+  @set_objective(objective, true)
+}
+
+fn Problem.set_objective(edit self, objective: Score, wants_highest: Bool) fails ProblemError {
+  if @unknown_switch(objective) is some(switch) { fail :unknown_switch_in_objective(switch) }
+  @objective = objective
+  @wants_highest = wants_highest
+}
+
+// A rule with no price is strict. One with a price may be broken, and then charges
+// price × miss × miss. A broken condition's miss is 1, and an amount's is its distance from the
+// number.
+pub fn Problem.add_rule(edit self, name: Str, demand: Demand, price: Int? = none)
+    fails ProblemError {
+  if name.is_empty() { fail :empty_rule_name }
+  if @rule_names.has(name) { fail :repeated_rule(name) }
+  if price is some(given) and given < 1 { fail :price_below_one(name) }
+  if @unknown_switch(demand.amount()) is some(switch) { fail :unknown_switch_in_rule(name, switch) }
+  @rules.push(Rule { name, demand, price: price.map(given => Price(given)) })
+  @rule_names.add(name)
+}
+
+fn Problem.unknown_switch(self, score: Score) -> Switch? {
+  score.switches().first_where(switch => switch >= @names.size)
+}
