@@ -6,11 +6,18 @@ must not panic
 must terminate
 
 import ./scores { Score, Switch }
+import ./src/reports
 import ./src/rules { Price, Rule }
 
 // What a rule asks for: `:holds(condition)`, `:at_most(amount, number)`,
 // `:at_least(amount, number)` or `:exactly(amount, number)`.
 pub type Demand = rules.Demand
+
+// What an answer means: `on`, `objective`, `total`, `keeps_strict_rules` and `broken`.
+pub type Report = reports.Report
+
+// A `rule` that's broken, and its `miss`.
+pub type Broken = reports.Broken
 
 pub type Problem {
   internal readonly names: Set<Text> = Set(),
@@ -22,7 +29,7 @@ pub type Problem {
 
 pub Problem is Equal
 
-// Why a switch, an objective or a rule was refused. The problem is then as it was.
+// Why a call was refused. It then changed nothing.
 pub type ProblemError =
   | empty_switch_name
   | empty_rule_name
@@ -31,6 +38,8 @@ pub type ProblemError =
   | price_below_one(Text)
   | unknown_switch_in_objective(Switch)
   | unknown_switch_in_rule(Text, Switch)
+  | rule_too_large(Text)
+  | too_large
 
 pub ProblemError is Shown {
   fn text(self) -> Text {
@@ -46,6 +55,8 @@ pub ProblemError is Shown {
       :unknown_switch_in_rule(name, switch) => {
         "the rule \"{name}\" uses switch {switch}, which hasn't been added"
       }
+      :rule_too_large(name) => "the rule \"{name}\" is too large for 64 bits"
+      :too_large => "the problem as a whole is too large for 64 bits"
     }
   }
 }
