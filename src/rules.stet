@@ -1,7 +1,9 @@
-// The rules of a named problem.
+// The rules of a named problem: how far a setting is from keeping one, and its penalty.
 
 import ../conditions { Condition }
-import ../scores { Score, Switch }
+import ../penalties { at_least, at_most, equal_to, unless }
+import ../scores { NumberingError, Score, Switch, TooLarge }
+import ./units { in_coarsest_units }
 
 // What a rule asks for. An amount is any score, and it's compared with a number.
 pub type Demand =
@@ -31,5 +33,51 @@ pub fn Demand.miss(self, on: Set<Switch>) -> i128 {
     :at_most(_, limit) => max(value - limit, 0)
     :at_least(_, limit) => max(limit - value, 0)
     :exactly(_, target) => (value - target).abs()
+  }
+}
+
+// With its slack set best, a priced rule's penalty is its charge. A strict rule's is 0 if it's kept
+// and otherwise at least 1, and has yet to be multiplied by the strict weight.
+pub fn Rule.penalty(self, edit switch_count: Size) -> Score fails TooLarge | NumberingError {
+  if @price is some(price) { return @demand.penalty(edit switch_count).scaled(price) }
+
+  // A rule that no setting keeps is left out, since its distance could be too large to square.
+  coarse = @demand.coarsened() else return Score.zero()
+  coarse.penalty(edit switch_count)
+}
+
+// With its slack set best, this is the square of the miss.
+fn Demand.penalty(self, edit switch_count: Size) -> Score fails TooLarge | NumberingError {
+  match self {
+    :holds(condition) => unless(condition)
+    :at_most(amount, limit) => at_most(amount, limit, edit switch_count)
+    :at_least(amount, limit) => at_least(amount, limit, edit switch_count)
+    :exactly(amount, target) => equal_to(amount, target)
+  }
+}
+
+// Returns a demand that just the same settings keep, in its amount's coarsest units. It's none if
+// the units or the bounds show that no setting does.
+fn Demand.coarsened(self) -> Demand? {
+  measure = in_coarsest_units(@amount())
+  bounds = measure.units.bounds()
+  match self {
+    :holds(condition) => if condition.score.bounds().high < 1 { none } else { self }
+    :at_most(_, limit) => {
+      most = measure.rounded_down(limit)
+      if most < bounds.low { return none }
+      :at_most(measure.units, Int(min(most, bounds.high)))
+    }
+    :at_least(_, limit) => {
+      least = measure.rounded_up(limit)
+      if least > bounds.high { return none }
+      :at_least(measure.units, Int(max(least, bounds.low)))
+    }
+    :exactly(_, target) => {
+      wanted = measure.rounded_down(target)
+      if wanted != measure.rounded_up(target) { return none }
+      if wanted < bounds.low or wanted > bounds.high { return none }
+      :exactly(measure.units, Int(wanted))
+    }
   }
 }
