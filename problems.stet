@@ -1,12 +1,15 @@
-// States a problem by name: its switches, its objective and its rules.
+// States a problem by name, prepares it for an outside optimizer, and reports on any answer.
 
 pub module
 
 must not panic
 must terminate
 
+import ./pairs { Tables }
 import ./scores { Score, Switch }
-import ./src/reports
+import ./src/packing { Packed }
+import ./src/preparing
+import ./src/reports { report_on }
 import ./src/rules { Price, Rule }
 
 // What a rule asks for: `:holds(condition)`, `:at_most(amount, number)`,
@@ -29,6 +32,9 @@ pub type Problem {
 
 pub Problem is Equal
 
+// A problem as it was when it was prepared, with its tables.
+pub type Prepared { internal readonly problem: Problem, internal readonly packed: Packed }
+
 // Why a call was refused. It then changed nothing.
 pub type ProblemError =
   | empty_switch_name
@@ -40,6 +46,7 @@ pub type ProblemError =
   | unknown_switch_in_rule(Text, Switch)
   | rule_too_large(Text)
   | too_large
+  | not_in_tables(Int)
 
 pub ProblemError is Shown {
   fn text(self) -> Text {
@@ -57,6 +64,7 @@ pub ProblemError is Shown {
       }
       :rule_too_large(name) => "the rule \"{name}\" is too large for 64 bits"
       :too_large => "the problem as a whole is too large for 64 bits"
+      :not_in_tables(number) => "the answer has switch {number}, which the tables don't"
     }
   }
 }
@@ -104,4 +112,30 @@ pub fn Problem.add_rule(edit self, name: Str, demand: Demand, price: Int? = none
 
 fn Problem.unknown_switch(self, score: Score) -> Switch? {
   score.switches().first_where(switch => switch >= @names.size)
+}
+
+// Weighs the strict rules, adds slack, fixes evident switches and reduces to pairs. Rules that
+// can't be kept aren't an error, so look at `keeps_strict_rules` in an answer's report.
+pub fn Problem.prepare(self) -> Prepared fails ProblemError {
+  Prepared { problem: self, packed: preparing.prepare(self) }
+}
+
+// Returns the tables to minimize, even if you want the highest. Their switches are your unfixed
+// ones in your order, and then slack and helpers.
+pub fn Prepared.tables(self) -> read Tables { @packed.tables }
+
+// Returns the name that one of the tables' switches stands for, or none if it isn't one of yours.
+pub fn Prepared.name_of(self, switch: Int) -> Text? {
+  own = try @packed.unfixed.get(switch)
+  if own < @problem.names.size { @problem.names.key_at(own) } else { none }
+}
+
+// An answer lists the tables' switches that are on, in any order. It's judged by your named
+// switches alone, so it doesn't matter if the slack or the helpers are set wrongly.
+pub fn Prepared.report(self, answer: [Int]) -> Report fails ProblemError {
+  for number in answer {
+    if number < 0 or number >= @packed.tables.switch_count { fail :not_in_tables(number) }
+  }
+
+  report_on(@problem, @packed.unpack(answer))
 }

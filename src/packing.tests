@@ -1,19 +1,5 @@
-import ../tests/model { few, numbers, plain_value, random_terms, settings, term }
-
-// Every setting of the tables' switches, with its value.
-pub fn answers(tables: Tables) -> List<(List<Switch>, Int)> {
-  terms = tables.singles.map(single => term(single.weight, [single.switch]))
-    + tables.pairs.map(pair => term(pair.weight, [pair.first, pair.second]))
-
-  settings(tables.switch_count).map(on => (on, tables.constant + plain_value(terms, on)))
-}
-
-pub fn has_no_gaps(tables: Tables) -> Bool {
-  used = tables.singles.map(single => single.switch)
-    + tables.pairs.flat_map(pair => [pair.first, pair.second])
-
-  Set.of(used) == Set.of(numbers(0, tables.switch_count))
-}
+import ../tests/model { few, plain_value, random_terms, settings, term }
+import ../tests/optimizer { best_answers, has_no_gaps }
 
 test "gaps and fixed switches leave the tables, and a helper comes last" {
   score =
@@ -28,12 +14,9 @@ test "every best answer unpacks to a best setting, with the same value" (seed: u
   packed = pack(Score.of(terms))
   expect has_no_gaps(packed.tables)
 
-  lowest = settings().map(on => plain_value(terms, on)).min()
-  all = answers(packed.tables)
-  expect all.map(((_, value)) => value).min() == lowest
-  for (answer, value) in all {
-    if value == lowest {
-      expect plain_value(terms, packed.unpack(answer).keys()) == value
-    }
+  (answers, value) = best_answers(packed.tables)
+  expect value == settings().map(on => plain_value(terms, on)).min()
+  for answer in answers {
+    expect plain_value(terms, packed.unpack(answer).keys()) == value
   }
 }

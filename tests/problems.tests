@@ -1,0 +1,147 @@
+// Worked problems, from stating one to the reports on its answers.
+
+import scores { Score }
+import scores/conditions { all_on, implies, is_off, is_on }
+import scores/penalties { count }
+import scores/problems { Broken, Prepared, Problem, Report }
+import ./model { numbers, subsets }
+import ./optimizer { best_answers }
+import ./stating { problem_with }
+
+// The amount in which switch 0 has the first weight, switch 1 the second, and so on.
+pub fn weighing(weights: [Int]) -> Score {
+  Score.weighted(numbers(0, weights.size).map(switch => (switch, weights[switch])))
+}
+
+// The different reports that the best answers get.
+fn best_reports(prepared: Prepared) -> List<Report> {
+  var reports = List<Report>()
+  for answer in best_answers(prepared.tables()).0 { reports.push_unique(prepared.report(answer)) }
+  reports
+}
+
+fn unbroken(on: List<Text>, objective: Int) -> Report {
+  Report { on, objective, total: objective, keeps_strict_rules: true, broken: [] }
+}
+
+fn hike() -> Problem {
+  var problem = problem_with(["tent", "hammock", "stove", "fuel", "coffee", "chair"])
+  problem.add_rule("shelter", :exactly(count([0, 1]), 1))
+  problem.add_rule("burner", :holds(implies(is_on(2), is_on(3))))
+  problem.add_rule("load", :at_most(kilos(), 8))
+  _ = problem.add_switch("map")
+  problem.maximize(weighing([9, 5, 3, 0, 1, 6, 2]).plus(all_on([2, 3, 4]).worth(7)))
+  problem
+}
+
+fn kilos() -> Score { weighing([4, 1, 2, 1, 1, 3]) }
+
+const full_pack: List<Text> = ["hammock", "stove", "fuel", "coffee", "chair", "map"]
+
+test "the best pack keeps the strict rules, and has a switch that was added after them" {
+  prepared = hike().prepare()
+  expect best_reports(prepared) == [unbroken(full_pack, 24)]
+  expect best_answers(prepared.tables()).1 == -24
+}
+
+test "a cheap rule is broken and charged for, and what was prepared earlier doesn't change" {
+  var problem = hike()
+  earlier = problem.prepare()
+  problem.add_rule("light", :at_most(kilos(), 6), price: 1)
+  expect best_reports(problem.prepare()) == [
+    Report { ..unbroken(full_pack, 24), total: 20, broken: [Broken { rule: "light", miss: 2 }] },
+  ]
+  expect best_reports(earlier) == [unbroken(full_pack, 24)]
+}
+
+test "a dearer rule is kept" {
+  var problem = hike()
+  problem.add_rule("light", :at_most(kilos(), 6), price: 2)
+  expect best_reports(problem.prepare())
+    == [unbroken(["hammock", "stove", "fuel", "coffee", "map"], 18)]
+}
+
+fn projects(unit_cost: Int, budget: Int) -> Prepared {
+  var problem = Problem()
+  for i in 1..=40 { _ = problem.add_switch("project {i}") }
+  problem.maximize(weighing(numbers(1, 41).map(i => 7000 * i + 1)))
+  problem.add_rule("budget", :at_most(weighing(numbers(1, 41).map(i => unit_cost * i)), budget))
+  problem.prepare()
+}
+
+test "a budget in round thousands has the tables of one in small units" {
+  prepared = projects(5000, 1_000_000)
+  expect prepared.tables() == projects(1, 200).tables()
+  expect prepared.tables() == projects(5000, 1_004_999).tables()
+  expect prepared.tables() != projects(5000, 1_005_000).tables()
+}
+
+test "a report goes by the named switches, however the slack is set" {
+  var problem = problem_with(["a", "b", "c"])
+  problem.maximize(weighing([4, 6, 5]))
+  problem.add_rule("budget", :at_most(weighing([3000, 5000, 4000]), 7500))
+  prepared = problem.prepare()
+  expect [0, 1, 2].filter_map(switch => prepared.name_of(switch)) == ["a", "b", "c"]
+  expect [-1, 3, 99].all(switch => prepared.name_of(switch) is none)
+  expect best_reports(prepared) == [unbroken(["a", "c"], 9)]
+  expect prepared.report([2, 1, 2]) == Report {
+    on: ["b", "c"],
+    objective: 11,
+    total: 11,
+    keeps_strict_rules: false,
+    broken: [Broken { rule: "budget", miss: 1500 }],
+  }
+
+  for slack in subsets(numbers(3, prepared.tables().switch_count)) {
+    expect prepared.report(slack + [0]) == unbroken(["a"], 4)
+  }
+}
+
+test "a lower limit between whole units is obeyed exactly" {
+  var problem = problem_with(["a", "b", "c"])
+  problem.minimize(weighing([4, 6, 5]))
+  problem.add_rule("budget", :at_least(weighing([3000, 5000, 4000]), 7001))
+  expect best_reports(problem.prepare()) == [unbroken(["a", "b"], 10)]
+}
+
+test "a strict rule outweighs a priced one" {
+  var problem = problem_with(["a"])
+  problem.add_rule("must", :holds(is_on(0)))
+  problem.add_rule("rather not", :holds(is_off(0)), price: 1000)
+  broken = Broken { rule: "rather not", miss: 1 }
+  expect best_reports(problem.prepare())
+    == [Report { ..unbroken(["a"], 0), total: 1000, broken: [broken] }]
+}
+
+fn evident() -> Problem {
+  var problem = problem_with(["a", "b", "spare"])
+  problem.minimize(weighing([2, -3]))
+  problem
+}
+
+test "fixed and idle switches aren't in the tables, and an answer can't name them" {
+  prepared = evident().prepare()
+  expect prepared.tables().switch_count == 0 and prepared.tables().constant == -3
+  expect prepared.report([]) == unbroken(["b"], -3)
+
+  number = each(0, -1, Int.min_value(), Int.max_value())
+  expect prepared.report([number]) fails :not_in_tables(number)
+}
+
+test "a rule that can't be kept is prepared, and reported as broken" {
+  var problem = evident()
+  problem.add_rule("odd", :exactly(weighing([2, 4]), 3))
+  prepared = problem.prepare()
+  for answer in subsets(numbers(0, prepared.tables().switch_count)) {
+    report = prepared.report(answer)
+    miss = if report.on.has("a") != report.on.has("b") { 1 } else { 3 }
+    expect report.broken == [Broken { rule: "odd", miss }] and not report.keeps_strict_rules
+  }
+}
+
+test "an objective at the limit is prepared, if no rule has to outweigh it" {
+  var problem = problem_with(["a"])
+  problem.maximize(weighing([Int.max_value()]))
+  problem.add_rule("always", :at_most(count([0]), 1))
+  expect problem.prepare().report([]) == unbroken(["a"], Int.max_value())
+}
