@@ -6,12 +6,7 @@ import scores/penalties { count }
 import scores/problems { Broken, Prepared, Problem, Report }
 import ./model { numbers, subsets }
 import ./optimizer { best_answers }
-import ./stating { problem_with }
-
-// The amount in which switch 0 has the first weight, switch 1 the second, and so on.
-pub fn weighing(weights: [Int]) -> Score {
-  Score.weighted(numbers(0, weights.size).map(switch => (switch, weights[switch])))
-}
+import ./stating { problem_with, weighing }
 
 // The different reports that the best answers get.
 fn best_reports(prepared: Prepared) -> List<Report> {

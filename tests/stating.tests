@@ -1,11 +1,17 @@
 import scores { Score }
 import scores/conditions { is_off, is_on }
 import scores/problems { Demand, Problem, ProblemError }
+import ./model { numbers }
 
 pub fn problem_with(names: [Str]) -> Problem {
   var problem = Problem()
   for name in names { _ = problem.add_switch(name) }
   problem
+}
+
+// The amount in which switch 0 has the first weight, switch 1 the second, and so on.
+pub fn weighing(weights: [Int]) -> Score {
+  Score.weighted(numbers(0, weights.size).map(switch => (switch, weights[switch])))
 }
 
 fn small_problem() -> Problem {
@@ -53,6 +59,8 @@ test "a refusal prints with its culprit" {
   expect "{ProblemError.repeated_switch("a")}" == `there's already a switch named "a"`
   expect "{ProblemError.repeated_rule("r")}" == `there's already a rule named "r"`
   expect "{ProblemError.price_below_one("free")}" == `the rule "free" has a price below 1`
+  expect "{ProblemError.rule_too_large("huge")}" == `the rule "huge" is too large for 64 bits`
+  expect "{ProblemError.not_in_tables(7)}" == "the answer has switch 7, which the tables don't"
   expect "{ProblemError.unknown_switch_in_rule("early", 2)}"
     == `the rule "early" uses switch 2, which hasn't been added`
   expect "{ProblemError.unknown_switch_in_objective(2)}"
