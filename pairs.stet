@@ -159,6 +159,14 @@ pub fn Reduction.without_helpers(self, on: [Switch]) -> List<Switch> {
   group_of(on.filter(switch => switch < @first_helper))
 }
 
+// Returns whether an optimizer that uses floats can add up any of the weights without rounding.
+pub fn Tables.is_safe_for_floats(self) -> Bool {
+  var magnitude = i128(@constant).abs()
+  for single in @singles { magnitude += i128(single.weight).abs() }
+  for pair in @pairs { magnitude += i128(pair.weight).abs() }
+  magnitude <= 1 << 53
+}
+
 // For claims: the value that an optimizer works out from the tables.
 pub spec fn Tables.at(self, on: SpecSet<Switch>) -> Int {
   @constant

@@ -59,3 +59,16 @@ test "a strict rule that's far from being kept is no error, until a miss doesn't
   prepared = problem.prepare()
   expect prepared.report([]) fails :rule_too_large("too far")
 }
+
+fn is_safe_for_floats(weight: Int, constant: Int) -> Bool {
+  var problem = problem_with(["a", "b"])
+  problem.minimize(differ(is_on(0), is_on(1)).worth(weight).plus(Score.constant(constant)))
+  problem.prepare().tables().is_safe_for_floats()
+}
+
+test is_safe_for_floats {
+  1 << 51, 0       => true
+  (1 << 51) + 1, 0 => false
+  1 << 51, -1      => false
+  0, -(1 << 53)    => true
+}

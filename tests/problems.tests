@@ -66,6 +66,7 @@ fn projects(unit_cost: Int, budget: Int) -> Prepared {
 
 test "a budget in round thousands has the tables of one in small units" {
   prepared = projects(5000, 1_000_000)
+  expect prepared.tables().is_safe_for_floats()
   expect prepared.tables() == projects(1, 200).tables()
   expect prepared.tables() == projects(5000, 1_004_999).tables()
   expect prepared.tables() != projects(5000, 1_005_000).tables()
