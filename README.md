@@ -1,8 +1,50 @@
 # scores
 
-A Stet package for scores that depend on which yes-no switches are on. Build a score from weights, conditions and penalties, fix the switches whose best setting is evident, and reduce the rest to pairs (a QUBO) for an outside optimizer. It has no optimizer of its own.
+A Stet package for choosing which yes-no switches to turn on. State a problem by name, prepare it in one call as tables (a QUBO) for an outside optimizer, and get a report on any answer. It has no optimizer of its own.
 
 Add it to your project with `stet add PATH/TO/THIS/FOLDER local/scores`.
+
+```stet
+import local/scores { Score }
+import local/scores/conditions { is_off }
+import local/scores/problems { Problem }
+
+fn main() {
+  var problem = Problem()
+  roof = problem.add_switch("roof")
+  porch = problem.add_switch("porch")
+  shed = problem.add_switch("shed")
+  problem.maximize(Score.weighted([(roof, 4), (porch, 6), (shed, 5)]))
+
+  cost = Score.weighted([(roof, 3000), (porch, 5000), (shed, 4000)])
+  problem.add_rule("budget", :at_most(cost, 7500))
+  problem.add_rule("keep the lawn", :holds(is_off(shed)), price: 2)
+
+  // Give `prepared.tables()` to an optimizer to minimize. Say it answers that 0 and 2 are on.
+  prepared = problem.prepare()
+  Console.print("{prepared.report([0, 2])}")
+}
+```
+```
+on: roof, shed
+objective: 9
+total: 7
+strict rules: kept
+broken: "keep the lawn", missed by 1
+```
+
+demo/main.stet packs for a hike, with strict rules and a priced one. Build it with `stet build demo/main.stet -o tmp/demo`.
+
+## Stating a problem
+- **Add switches by name,** at any time. `add_switch` returns numbers from 0, for use in scores and conditions. `minimize` or `maximize` sets the objective, which is a score.
+- **A rule** is `:holds(condition)`, `:at_most(amount, number)`, `:at_least(amount, number)` or `:exactly(amount, number)`, where an amount is any score. Its *miss* is 0 if it's kept. Otherwise that's 1 for a condition, and for an amount, its distance from the number.
+- **A rule is strict unless it has a price.** Then it charges price × miss × miss. The *total* is the objective plus the charges, or minus them if you want the highest.
+- **`prepare` gives tables to minimize,** whichever way you want the objective. Their switches are numbered from 0 without gaps. Your unfixed ones come first, and `name_of` says which they are. If your optimizer uses floats, ask `tables().is_safe_for_floats()` first.
+- **`report` takes any answer,** as a list of the tables' switches that are on. It gives `on`, `objective`, `total`, `keeps_strict_rules` and `broken`, by your named switches alone. Look at `keeps_strict_rules`, since an optimizer's answer may be poor, and rules that can't be kept aren't an error.
+- **What's refused** fails with a `ProblemError` that names the culprit, and changes nothing. Nothing is ever rounded. A strict rule is measured in its coarsest units, so round thousands cost nothing, but a priced rule stays in yours, and strict rules have to outweigh its charge. So if a problem is too large, look for a priced rule with large numbers, or a strict one whose weights have no large common factor.
+
+## Working with scores
+A problem is made from calls that you can also make yourself. Build a score from weights, conditions and penalties, fix the switches whose best setting is evident, and reduce the rest to pairs.
 
 ```stet
 import local/scores { Score }
@@ -28,9 +70,6 @@ fn main() {
 }
 ```
 
-demo/main.stet packs for a hike, with a weight limit and a helper switch. Build it with `stet build demo/main.stet -o tmp/demo`.
-
-## Using it
 - **A switch is a number** from 0, and a list of them is a `List<Switch>`. A setting is the list of the switches that are on.
 - **Lower is better.** To look for the highest value, use `negated()` before you add penalties, fix or reduce.
 - **Weights are exact.** A call fails with `TooLarge` if the sizes of a score's weights would add up to more than 2^63 - 1. A limit's penalty is a square, which the strict weight then multiplies, so use the coarsest units that you can. An optimizer that uses floats is only exact up to 2^53.
@@ -39,13 +78,14 @@ demo/main.stet packs for a hike, with a weight limit and a helper switch. Build 
 
 | Module | What it has |
 |-|-|
+| `scores/problems` | `Problem`, with `add_switch`, `minimize`, `maximize`, `add_rule` and `prepare`, whose result has `tables`, `name_of` and `report`. |
 | `scores` | `Score.of`, `zero`, `constant` and `weighted` make a score. `add`, `plus`, `minus`, `negated`, `scaled`, `times`, `substitute` and `given` work out another. `value`, `flip_effect`, `flip_effects`, `bounds`, `terms`, `switches`, `degree` and `==` read one. |
 | `scores/conditions` | `is_on`, `is_off`, `all_on`, `constant`, `opposite`, `both`, `either`, `differ`, `agree`, `implies`, `all_of` and `any_of`. A condition's `worth(weight)` is a score. |
 | `scores/penalties` | `exactly_one`, `at_most_one`, `exactly`, `equal_to`, `at_most`, `at_least` and `unless`. `count` makes an amount for them, and `strict_weight` says how heavy they have to be. |
 | `scores/fixing` | `fix_evident`, whose result has `fixed`, `rest` and `complete`. |
-| `scores/pairs` | `reduce`, whose result has `score`, `tables`, `helpers`, `with_helpers` and `without_helpers`. |
+| `scores/pairs` | `reduce`, whose result has `score`, `tables`, `helpers`, `with_helpers` and `without_helpers`. Tables have `is_safe_for_floats`. |
 
-Some conditions have no short polynomial. `any_of` n switches has 2^n - 1 terms, and `all_of` n `is_off`s has 2^n, so past about 20 they will use up your memory. To require one of many, use `at_least(count(switches), 1, edit switch_count)`, which stays in pairs.
+Some conditions have no short polynomial. `any_of` n switches has 2^n - 1 terms, and `all_of` n `is_off`s has 2^n, so past about 20 they will use up your memory. To require one of many, use the rule `:at_least(count(switches), 1)` or the penalty `at_least`, which stay in pairs.
 
 On a million random terms, bench/main.stet took 0.3 s to add them up, 1.5 s to fix switches and 5 s to reduce them, in 700 MB. Fixing one term of a million switches took 1.3 s. Reducing takes time as the square of a term's length, which is about 4 s for 100,000 switches.
 

@@ -1,10 +1,10 @@
-// Packs for a hike: builds a score, shrinks it, reduces it to pairs and reads back the answer.
+// Packs for a hike: states the problem by name, prepares it, and reports on an optimizer's answer.
 
 import scores { Score, Switch }
 import scores/conditions { all_on, implies, is_on }
-import scores/fixing { fix_evident }
-import scores/pairs { Tables, reduce }
-import scores/penalties { at_most, exactly_one, strict_weight, unless }
+import scores/pairs { Tables }
+import scores/penalties { count }
+import scores/problems { Problem }
 
 table Item | comfort: Int | kilos: Int {
   tent     | 9            | 4
@@ -16,39 +16,28 @@ table Item | comfort: Int | kilos: Int {
   map      | 2            | 0
 }
 
-const most_kilos = 8
-
+// The items are added in this order, so that gives their numbers.
 fn Item.switch(self) -> Switch { Int(self) }
 
 fn main() {
-  var switch_count: Size = Item.all.size
+  var problem = Problem()
+  for item in Item.all { _ = problem.add_switch(item.name) }
 
-  // Lower is better, so comfort is negated. Hot coffee takes three items.
+  // Hot coffee takes three items.
   var comfort = Score.weighted(Item.all.map(item => (item.switch(), item.comfort)))
   comfort.add(all_on([Item.stove.switch(), Item.fuel.switch(), Item.coffee.switch()]).worth(7))
-  objective = comfort.negated()
+  problem.maximize(comfort)
 
   load = Score.weighted(Item.all.map(item => (item.switch(), item.kilos)))
-  var rules = exactly_one([Item.tent.switch(), Item.hammock.switch()])
-  rules.add(unless(implies(is_on(Item.stove.switch()), is_on(Item.fuel.switch()))))
-  rules.add(at_most(load, most_kilos, edit switch_count))
-  score = objective.plus(rules.scaled(strict_weight(objective)))
+  problem.add_rule("shelter", :exactly(count([Item.tent.switch(), Item.hammock.switch()]), 1))
+  problem.add_rule("burner", :holds(implies(is_on(Item.stove.switch()), is_on(Item.fuel.switch()))))
+  problem.add_rule("load", :at_most(load, 8))
+  problem.add_rule("light", :at_most(load, 6), price: 1)
 
-  fixing = fix_evident(score)
-  reduction = reduce(fixing.rest, switch_count)
-  Console.print(
-    "switches: {switch_count}, fixed: {fixing.fixed.size}, helpers: {reduction.helpers.size}"
-  )
-
-  answer = outside_optimizer(reduction.tables())
-  on = fixing.complete(reduction.without_helpers(answer))
-
-  // If the rules can't all be kept, even the best setting breaks one.
-  if rules.value(on) > 0 { Console.print("this pack breaks a rule") }
-
-  packed = Item.all.filter(item => on.has(item.switch())).map(item => item.name)
-  Console.print("pack: {packed.join(", ")}")
-  Console.print("{load.value(on)} kg, comfort {comfort.value(on)}")
+  prepared = problem.prepare()
+  tables = prepared.tables()
+  Console.print("switches: {tables.switch_count}, safe for floats: {tables.is_safe_for_floats()}")
+  Console.print("{prepared.report(outside_optimizer(tables))}")
 }
 
 // Stands in for a real optimizer, by trying every setting.

@@ -1,12 +1,15 @@
 import system { FakeLog, FakeStdout }
 
-test "the best pack has hot coffee, and is just within the limit" {
+test "the best pack has hot coffee, and pays for being over the lighter limit" {
   var stdout = FakeStdout.new()
   code = with Console = edit stdout, Log = FakeLog.new() { main() }
   expect code == 0
   expect stdout.out.utf8_lossy().lines() == [
-    "switches: 11, fixed: 1, helpers: 1",
-    "pack: hammock, stove, fuel, coffee, chair, map",
-    "8 kg, comfort 24",
+    "switches: 14, safe for floats: true",
+    "on: hammock, stove, fuel, coffee, chair, map",
+    "objective: 24",
+    "total: 20",
+    "strict rules: kept",
+    `broken: "light", missed by 2`,
   ]
 }
