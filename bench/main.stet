@@ -7,6 +7,7 @@ import scores/conditions { any_of, is_off, is_on }
 import scores/fixing { fix_evident }
 import scores/pairs { reduce }
 import scores/penalties { exactly_one }
+import scores/problems { Problem }
 
 fn timed<E>(label: Str, work: fn() -> Int fails E) fails E {
   start = Clock.monotonic()
@@ -36,6 +37,20 @@ fn chain(length: Size) -> Score {
   }
 
   Score.of(terms)
+}
+
+// Of any three switches in a row, at most two may be on, and it costs to have none.
+fn many_rules(length: Size) -> Problem {
+  var problem = Problem()
+  for switch in 0..length + 2 { _ = problem.add_switch("switch {switch}") }
+  problem.maximize(Score.weighted(numbers(length).map(switch => (switch, 1 + switch % 7))))
+  for at in 0..length {
+    row = penalties.count([at, at + 1, at + 2])
+    problem.add_rule("crowded {at}", :at_most(row, 2))
+    problem.add_rule("empty {at}", :at_least(row, 1), price: 3)
+  }
+
+  problem
 }
 
 fn main() -> u8 {
@@ -80,4 +95,11 @@ fn run(size: Size) {
 
   timed("switches fixed in one long term", () => fix_evident(long_term(size)).fixed.size)
   timed("helpers for one long term", () => reduce(long_term(size / 100), size).helpers.size)
+
+  problem = many_rules(size / 10)
+  timed("switches in a prepared problem", () => problem.prepare().tables().switch_count)
+  prepared = problem.prepare()
+  timed("broken rules in a report", () => {
+    prepared.report(numbers(prepared.tables().switch_count)).broken.size
+  })
 }
