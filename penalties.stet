@@ -150,6 +150,12 @@ pub fn at_most(amount: Score, limit: Int, edit switch_count: Size) -> Score
   }
 
   claim if succeeds {
+    every on: SpecSet<Switch> {
+      costs_at_best(result, on, old switch_count, square(max(amount.at(on) - limit, 0)))
+    }
+  }
+
+  claim if succeeds {
     switch_count >= old switch_count and stays_below(result, switch_count)
   }
 
@@ -178,6 +184,14 @@ pub fn at_most(amount: Score, limit: Int, edit switch_count: Size) -> Score
     slack.fills_exactly(on, steps, switch_count, limit - amount.at(on))
   }
 
+  prove every on: SpecSet<Switch> {
+    costs_at_best(penalty, on, switch_count, square(max(amount.at(on) - limit, 0)))
+  } by {
+    slack.fills_exactly(on, steps, switch_count, max(limit - amount.at(on), 0))
+    prove padding.at(on) >= 0
+    squares_keep_order(amount.at(on) - limit, padded.at(on))
+  }
+
   prove every a: SpecSet<Switch> {
     every b: SpecSet<Switch> {
       if agree_below(new_count, a, b) { penalty.at(a) == penalty.at(b) }
@@ -202,6 +216,12 @@ pub fn at_least(amount: Score, limit: Int, edit switch_count: Size) -> Score
   claim if succeeds {
     every on: SpecSet<Switch> {
       if amount.at(on) >= limit { can_be_free(result, on, old switch_count) }
+    }
+  }
+
+  claim if succeeds {
+    every on: SpecSet<Switch> {
+      costs_at_best(result, on, old switch_count, square(max(limit - amount.at(on), 0)))
     }
   }
 
@@ -251,6 +271,20 @@ pub spec fn can_be_free(penalty: Score, on: SpecSet<Switch>, first_slack: Int) -
     agree_below(first_slack, on, filled) and penalty.at(filled) == 0
   }
 }
+
+// The penalty is no less than the cost, and some setting of the slack switches makes it just that.
+pub spec fn costs_at_best(
+  penalty: Score,
+  on: SpecSet<Switch>,
+  first_slack: Int,
+  cost: Int,
+) -> Bool {
+  penalty.at(on) >= cost and any filled: SpecSet<Switch> {
+    agree_below(first_slack, on, filled) and penalty.at(filled) == cost
+  }
+}
+
+pub spec fn square(number: Int) -> Int { number * number }
 
 // The penalty doesn't depend on the switches that are numbered later, such as another's slack.
 pub spec fn stays_below(penalty: Score, switch_count: Int) -> Bool {

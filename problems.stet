@@ -6,11 +6,13 @@ must not panic
 must terminate
 
 import ./pairs { Tables }
+import ./penalties { stays_below }
 import ./scores { Score, Switch }
+import ./src/numbering { counted_by_values }
 import ./src/packing { Packed }
 import ./src/preparing
 import ./src/reports { report_on }
-import ./src/rules { Price, Rule }
+import ./src/rules { Price, Rule, are_counted }
 
 // What a rule asks for: `:holds(condition)`, `:at_most(amount, number)`,
 // `:at_least(amount, number)` or `:exactly(amount, number)`.
@@ -29,6 +31,8 @@ pub type Problem {
   internal readonly rules: List<Rule> = [],
   rule_names: Set<Text> = Set(),
 }
+  claim stays_below(@objective, @names.size) and are_counted(@rules, @names.size)
+  claim @rule_names.keys() == @rules.map(rule => rule.name)
 
 pub Problem is Equal
 
@@ -74,6 +78,14 @@ pub fn Problem.new() -> Problem { Problem {} }
 
 // Returns the switch's number, for use in scores and conditions. They count up from 0.
 pub fn Problem.add_switch(edit self, name: Str) -> Switch fails ProblemError {
+  claim fails == (name.is_empty() or (old @names).has(name))
+  claim if fails { identical(self, old self) }
+  claim if succeeds {
+    result == old @names.size
+      and @names.keys() == (old @names).keys() + [name]
+      and identical(self, Problem { ..old self, names: @names })
+  }
+
   if name.is_empty() { fail :empty_switch_name }
   if @names.has(name) { fail :repeated_switch(name) }
   switch = @names.size
@@ -83,11 +95,23 @@ pub fn Problem.add_switch(edit self, name: Str) -> Switch fails ProblemError {
 
 // Asks for the lowest of this objective, in place of any earlier one.
 pub fn Problem.minimize(edit self, objective: Score) fails ProblemError {
+  claim succeeds == stays_below(objective, @names.size)
+  claim if fails { identical(self, old self) }
+  claim if succeeds {
+    identical(self, Problem { ..old self, objective, wants_highest: false })
+  }
+
   @set_objective(objective, false)
 }
 
 // Asks for the highest of this objective, in place of any earlier one.
 pub fn Problem.maximize(edit self, objective: Score) fails ProblemError {
+  claim succeeds == stays_below(objective, @names.size)
+  claim if fails { identical(self, old self) }
+  claim if succeeds {
+    identical(self, Problem { ..old self, objective, wants_highest: true })
+  }
+
   @set_objective(objective, true)
 }
 
@@ -102,6 +126,14 @@ fn Problem.set_objective(edit self, objective: Score, wants_highest: Bool) fails
 // number.
 pub fn Problem.add_rule(edit self, name: Str, demand: Demand, price: Int? = none)
     fails ProblemError {
+  spec is_new = not name.is_empty() and every rule in old @rules { rule.name != name }
+  claim succeeds == (is_new and (price else 1) >= 1 and demand.is_counted(@names.size))
+  claim if fails { identical(self, old self) }
+  claim if succeeds {
+    identical(@rules, old @rules + [Rule { name, demand, price }])
+      and identical(self, Problem { ..old self, rules: @rules, rule_names: @rule_names })
+  }
+
   if name.is_empty() { fail :empty_rule_name }
   if @rule_names.has(name) { fail :repeated_rule(name) }
   if price is some(given) and given < 1 { fail :price_below_one(name) }
@@ -111,6 +143,9 @@ pub fn Problem.add_rule(edit self, name: Str, demand: Demand, price: Int? = none
 }
 
 fn Problem.unknown_switch(self, score: Score) -> Switch? {
+  claim (result is none) == stays_below(score, @names.size)
+
+  proof counted_by_values(score.polynomial, @names.size)
   score.switches().first_where(switch => switch >= @names.size)
 }
 

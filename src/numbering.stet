@@ -57,7 +57,7 @@ pub fn new_switch(edit count: Size) -> Switch fails NumberingError {
   switch
 }
 
-proof fn counted_by_values(polynomial: Polynomial, count: Int) {
+pub proof fn counted_by_values(polynomial: Polynomial, count: Int) {
   claim is_counted(polynomial, count) == depends_only_below(polynomial, count)
 
   if depends_only_below(polynomial, count) {

@@ -3,6 +3,7 @@
 import ../fixing { Fixing, fix_evident }
 import ../pairs { Tables, reduce }
 import ../scores { NumberingError, Score, Switch, Term, TooLarge }
+import ./groups { is_group }
 
 // The tables' first switches stand for `unfixed`, in order, and the others are helpers.
 pub data Packed { tables: Tables, unfixed: List<Switch>, fixed_on: List<Switch> }
@@ -26,8 +27,15 @@ pub fn Packed.unpack(self, answer: [Int]) -> Set<Switch> {
 
 // Gives each switch the number of its position in the list.
 fn renumbered(score: Score, switches: [Switch]) -> Score fails TooLarge {
+  proved require is_group(switches)
+  proved require every switch: Switch { switches.has(switch) == score.polynomial.has(switch) }
+
   var numbers = Map<Switch, Switch>()
-  for at, switch in switches { numbers[switch] = at }
+  for at, switch in switches {
+    invariant every done, each in switches[..at] { numbers.get(each) == done }
+
+    numbers[switch] = at
+  }
 
   Score.of(score.polynomial.weights.map((group, weight) => Term {
     weight: Int(weight),

@@ -17,6 +17,9 @@ fn whole_score(problem: Problem) -> Score fails TooLarge | NumberingError {
   var total = to_minimize(problem)
   var strict = Score.zero(), switch_count: Size = problem.names.size
   for rule in problem.rules {
+    invariant switch_count >= problem.names.size
+
+    prove rule.demand.is_counted(problem.names.size)
     penalty = rule.penalty(edit switch_count)
     if rule.price is none { strict.add(penalty) } else { total.add(penalty) }
   }
@@ -48,6 +51,8 @@ fn first_too_large(problem: Problem, weight: Int) -> Text? {
 }
 
 fn fits_alone(rule: Rule, weight: Int, own_count: Size) -> Bool {
+  proved require rule.demand.is_counted(own_count)
+
   var switch_count = own_count
   factor = if rule.price is none { weight } else { 1 }
   _ = pack(rule.penalty(edit switch_count).scaled(factor)) catch _ { return false }

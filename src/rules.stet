@@ -1,8 +1,10 @@
 // The rules of a named problem: how far a setting is from keeping one, and its penalty.
 
 import ../conditions { Condition }
-import ../penalties { at_least, at_most, equal_to, unless }
+import ../penalties { at_least, at_most, costs_at_best, equal_to, square, stays_below, unless }
 import ../scores { NumberingError, Score, Switch, TooLarge }
+import ./numbering { agree_below }
+import ./polynomial { size_of }
 import ./units { in_coarsest_units }
 
 // What a rule asks for. An amount is any score, and it's compared with a number.
@@ -17,6 +19,42 @@ pub data Rule { name: Text, demand: Demand, price: Price? }
 
 pub type Price = Int where it >= 1
 
+pub spec fn Demand.miss_at(self, on: SpecSet<Switch>) -> Int {
+  claim result >= 0
+
+  match self {
+    :holds(condition) => if condition.holds_at(on) { 0 } else { 1 }
+    :at_most(amount, limit) => if amount.at(on) <= limit { 0 } else { amount.at(on) - limit }
+    :at_least(amount, limit) => if amount.at(on) >= limit { 0 } else { limit - amount.at(on) }
+    :exactly(amount, target) => size_of(amount.at(on) - target)
+  }
+}
+
+// The demand only depends on the switches below the count.
+pub spec fn Demand.is_counted(self, switch_count: Int) -> Bool {
+  match self {
+    :holds(condition) => stays_below(condition.score, switch_count)
+    :at_most(amount, _) | :at_least(amount, _) | :exactly(amount, _) => {
+      stays_below(amount, switch_count)
+    }
+  }
+}
+
+pub spec fn Rule.charge_at(self, on: SpecSet<Switch>) -> Int {
+  claim result >= 0
+
+  (@price else 0) * square(@demand.miss_at(on))
+}
+
+// A priced rule allows any setting, and a strict one allows those that keep it.
+pub spec fn Rule.allows(self, on: SpecSet<Switch>) -> Bool {
+  @price is not none or @demand.miss_at(on) == 0
+}
+
+pub spec fn are_counted(rules: [Rule], switch_count: Int) -> Bool {
+  every rule in rules { rule.demand.is_counted(switch_count) }
+}
+
 // A condition's amount is 1 when it holds, and otherwise 0.
 pub fn Demand.amount(self) -> read Score {
   match self {
@@ -27,6 +65,8 @@ pub fn Demand.amount(self) -> read Score {
 
 // Returns how far the demand is from being met, which is 0 if it's kept.
 pub fn Demand.miss(self, on: Set<Switch>) -> i128 {
+  claim result == @miss_at(SpecSet.of(on.keys()))
+
   value = @amount().polynomial.value_in(on)
   match self {
     :holds(_) => 1 - value
@@ -39,6 +79,13 @@ pub fn Demand.miss(self, on: Set<Switch>) -> i128 {
 // With its slack set best, a priced rule's penalty is its charge. A strict rule's is 0 if it's kept
 // and otherwise at least 1, and has yet to be multiplied by the strict weight.
 pub fn Rule.penalty(self, edit switch_count: Size) -> Score fails TooLarge | NumberingError {
+  proved require @demand.is_counted(switch_count)
+  claim if succeeds {
+    switch_count >= old switch_count and stays_below(result, switch_count)
+  }
+
+  claim if succeeds { @is_enforced_by(result, old switch_count) }
+
   if @price is some(price) { return @demand.penalty(edit switch_count).scaled(price) }
 
   // A rule that no setting keeps is left out, since its distance could be too large to square.
@@ -46,8 +93,28 @@ pub fn Rule.penalty(self, edit switch_count: Size) -> Score fails TooLarge | Num
   coarse.penalty(edit switch_count)
 }
 
-// With its slack set best, this is the square of the miss.
+pub spec fn Rule.is_enforced_by(self, penalty: Score, first_slack: Int) -> Bool {
+  every on: SpecSet<Switch> {
+    if @allows(on) {
+      costs_at_best(penalty, on, first_slack, @charge_at(on))
+    } else {
+      penalty.at(on) >= if any other: SpecSet<Switch> { @allows(other) } { 1 } else { 0 }
+    }
+  }
+}
+
 fn Demand.penalty(self, edit switch_count: Size) -> Score fails TooLarge | NumberingError {
+  proved require @is_counted(switch_count)
+  claim if succeeds {
+    switch_count >= old switch_count and stays_below(result, switch_count)
+  }
+
+  claim if succeeds {
+    every on: SpecSet<Switch> {
+      costs_at_best(result, on, old switch_count, square(@miss_at(on)))
+    }
+  }
+
   match self {
     :holds(condition) => unless(condition)
     :at_most(amount, limit) => at_most(amount, limit, edit switch_count)
@@ -59,6 +126,16 @@ fn Demand.penalty(self, edit switch_count: Size) -> Score fails TooLarge | Numbe
 // Returns a demand that just the same settings keep, in its amount's coarsest units. It's none if
 // the units or the bounds show that no setting does.
 fn Demand.coarsened(self) -> Demand? {
+  claim every on: SpecSet<Switch> {
+    (@miss_at(on) == 0) == (result is some(coarse) and coarse.miss_at(on) == 0)
+  }
+
+  claim if result is some(coarse) {
+    every count: Size {
+      if @is_counted(count) { coarse.is_counted(count) }
+    }
+  }
+
   measure = in_coarsest_units(@amount())
   bounds = measure.units.bounds()
   match self {
