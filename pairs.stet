@@ -161,6 +161,9 @@ pub fn Reduction.without_helpers(self, on: [Switch]) -> List<Switch> {
 
 // Returns whether an optimizer that uses floats can add up any of the weights without rounding.
 pub fn Tables.is_safe_for_floats(self) -> Bool {
+  spec sizes = @singles.sum(each => size_of(each.weight)) + @pairs.sum(each => size_of(each.weight))
+  claim result == (size_of(@constant) + sizes <= 9_007_199_254_740_992)
+
   var magnitude = i128(@constant).abs()
   for single in @singles { magnitude += i128(single.weight).abs() }
   for pair in @pairs { magnitude += i128(pair.weight).abs() }

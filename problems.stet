@@ -11,8 +11,8 @@ import ./scores { Score, Switch }
 import ./src/numbering { counted_by_values }
 import ./src/packing { Packed }
 import ./src/preparing
-import ./src/reports { report_on }
-import ./src/rules { Price, Rule, are_counted }
+import ./src/reports { can_report, names_decide, report_on }
+import ./src/rules { Price, Rule, all_allow, are_counted, charges_at }
 
 // What a rule asks for: `:holds(condition)`, `:at_most(amount, number)`,
 // `:at_least(amount, number)` or `:exactly(amount, number)`.
@@ -71,6 +71,19 @@ pub ProblemError is Shown {
       :not_in_tables(number) => "the answer has switch {number}, which the tables don't"
     }
   }
+}
+
+// For claims: the objective plus the charges, or minus them if the highest is wanted.
+pub spec fn Problem.total_at(self, on: SpecSet<Switch>) -> Int {
+  @objective.at(on) + if @wants_highest { -charges_at(@rules, on) } else { charges_at(@rules, on) }
+}
+
+// For claims: whether the setting keeps all the strict rules.
+pub spec fn Problem.allows(self, on: SpecSet<Switch>) -> Bool { all_allow(@rules, on) }
+
+// For claims: of the problem's switches, the setting has just those with these names.
+pub spec fn Problem.is_named(self, on: SpecSet<Switch>, names: [Text]) -> Bool {
+  every switch, name in @names.keys() { on.has(switch) == names.has(name) }
 }
 
 // Returns a problem with no switches and no rules, which asks for the lowest of the objective 0.
@@ -168,9 +181,42 @@ pub fn Prepared.name_of(self, switch: Int) -> Text? {
 // An answer lists the tables' switches that are on, in any order. It's judged by your named
 // switches alone, so it doesn't matter if the slack or the helpers are set wrongly.
 pub fn Prepared.report(self, answer: [Int]) -> Report fails ProblemError {
+  // The report is exactly true of the names that it lists.
+  claim if succeeds {
+    every on: SpecSet<Switch> {
+      if @problem.is_named(on, result.on) { result.is_true_of(@problem, on) }
+    }
+  }
+
+  // Those are the names that the answer turns on, in order and with no others.
+  claim if succeeds {
+    result.on == @problem.names.keys().filter(name => result.on.has(name))
+      and every switch, name in @problem.names.keys() {
+        result.on.has(name) == @packed.turns_on(answer, switch)
+      }
+  }
+
+  claim if every number in answer { 0 <= number < @packed.tables.switch_count } {
+    succeeds or any on: SpecSet<Switch> {
+      @packed.stands_for(answer, on) and not can_report(@problem, on)
+    }
+  } else {
+    fails :not_in_tables(_)
+  }
+
   for number in answer {
     if number < 0 or number >= @packed.tables.switch_count { fail :not_in_tables(number) }
   }
 
-  report_on(@problem, @packed.unpack(answer))
+  chosen = @packed.unpack(answer)
+  spec setting = SpecSet.of(chosen.keys())
+  prove @packed.stands_for(answer, setting)
+  report = report_on(@problem, chosen)
+  prove every on: SpecSet<Switch> {
+    if @problem.is_named(on, report.on) { report.is_true_of(@problem, on) }
+  } by {
+    names_decide(report, @problem, setting, on)
+  }
+
+  report
 }

@@ -15,10 +15,23 @@ pub fn pack(score: Score) -> Packed fails TooLarge | NumberingError {
   Packed { tables: reduction.tables(), unfixed, fixed_on: fixing.complete([]) }
 }
 
+// The switch is fixed on, or the answer has the number that stands for it.
+pub spec fn Packed.turns_on(self, answer: [Int], switch: Switch) -> Bool {
+  @fixed_on.has(switch) or any number in answer { @unfixed.get(number) == switch }
+}
+
+pub spec fn Packed.stands_for(self, answer: [Int], on: SpecSet<Switch>) -> Bool {
+  every switch: Switch { on.has(switch) == @turns_on(answer, switch) }
+}
+
 // Returns the score's switches that are on, given the tables' switches that are.
 pub fn Packed.unpack(self, answer: [Int]) -> Set<Switch> {
+  claim every switch: Switch { result.has(switch) == @turns_on(answer, switch) }
+
   var on = Set.of(@fixed_on)
-  for number in answer {
+  for at, number in answer {
+    invariant every switch: Switch { on.has(switch) == @turns_on(answer[..at], switch) }
+
     if @unfixed.get(number) is some(switch) { on.add(switch) }
   }
 

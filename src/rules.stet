@@ -51,6 +51,16 @@ pub spec fn Rule.allows(self, on: SpecSet<Switch>) -> Bool {
   @price is not none or @demand.miss_at(on) == 0
 }
 
+pub spec fn charges_at(rules: [Rule], on: SpecSet<Switch>) -> Int {
+  claim result >= 0
+
+  rules.sum(rule => rule.charge_at(on))
+}
+
+pub spec fn all_allow(rules: [Rule], on: SpecSet<Switch>) -> Bool {
+  every rule in rules { rule.allows(on) }
+}
+
 pub spec fn are_counted(rules: [Rule], switch_count: Int) -> Bool {
   every rule in rules { rule.demand.is_counted(switch_count) }
 }
@@ -157,4 +167,15 @@ fn Demand.coarsened(self) -> Demand? {
       :exactly(measure.units, Int(wanted))
     }
   }
+}
+
+// Slack and helpers make no difference to the rules.
+pub proof fn judged_alike(rules: [Rule], count: Int, a: SpecSet<Switch>, b: SpecSet<Switch>) {
+  require are_counted(rules, count), agree_below(count, a, b)
+  claim every rule in rules { rule.demand.miss_at(a) == rule.demand.miss_at(b) }
+  claim charges_at(rules, a) == charges_at(rules, b) and all_allow(rules, a) == all_allow(rules, b)
+
+  prove every rule in rules { rule.demand.miss_at(a) == rule.demand.miss_at(b) }
+
+  sum_same(rules, rule => rule.charge_at(a), rule => rule.charge_at(b))
 }
