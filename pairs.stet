@@ -177,6 +177,11 @@ pub spec fn Tables.at(self, on: SpecSet<Switch>) -> Int {
     + @pairs.sum(pair => if on.has(pair.first) and on.has(pair.second) { pair.weight } else { 0 })
 }
 
+// For claims: no answer has a lower value in the tables.
+pub spec fn is_best(tables: Tables, answer: [Switch]) -> Bool {
+  every other: SpecSet<Switch> { tables.at(SpecSet.of(answer)) <= tables.at(other) }
+}
+
 // For claims: each table is in ascending order of switch, with no repeats.
 pub spec fn Tables.is_in_order(self) -> Bool {
   @singles.strictly_sorted((a, b) => a.switch < b.switch)

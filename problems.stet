@@ -10,7 +10,7 @@ import ./penalties { stays_below }
 import ./scores { Score, Switch }
 import ./src/numbering { counted_by_values }
 import ./src/packing { Packed }
-import ./src/preparing
+import ./src/preparing { solves }
 import ./src/reports { can_report, names_decide, report_on }
 import ./src/rules { Price, Rule, all_allow, are_counted, charges_at }
 
@@ -76,6 +76,11 @@ pub ProblemError is Shown {
 // For claims: the objective plus the charges, or minus them if the highest is wanted.
 pub spec fn Problem.total_at(self, on: SpecSet<Switch>) -> Int {
   @objective.at(on) + if @wants_highest { -charges_at(@rules, on) } else { charges_at(@rules, on) }
+}
+
+// For claims: the total, negated if the highest is wanted, so that lower is better.
+pub spec fn Problem.cost_at(self, on: SpecSet<Switch>) -> Int {
+  if @wants_highest { -@total_at(on) } else { @total_at(on) }
 }
 
 // For claims: whether the setting keeps all the strict rules.
@@ -165,6 +170,10 @@ fn Problem.unknown_switch(self, score: Score) -> Switch? {
 // Weighs the strict rules, adds slack, fixes evident switches and reduces to pairs. Rules that
 // can't be kept aren't an error, so look at `keeps_strict_rules` in an answer's report.
 pub fn Problem.prepare(self) -> Prepared fails ProblemError {
+  claim if succeeds {
+    identical(result.problem, self) and solves(result.packed, self)
+  }
+
   Prepared { problem: self, packed: preparing.prepare(self) }
 }
 

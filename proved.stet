@@ -5,8 +5,9 @@ must not panic
 must terminate
 
 import ./fixing { fix_evident }
-import ./pairs { Tables, completed, reduce }
+import ./pairs { Tables, completed, is_best, reduce }
 import ./penalties { at_least, at_most, can_be_free, stays_below, strict_weight }
+import ./problems { Problem, ProblemError, Report }
 import ./scores { NumberingError, Score, Switch, TooLarge }
 import ./src/numbering { agree_below }
 import ./src/polynomial { same_value }
@@ -27,10 +28,6 @@ pub spec fn are_kept(limits: [Limit], on: SpecSet<Switch>) -> Bool {
 
 pub spec fn are_counted(limits: [Limit], switch_count: Int) -> Bool {
   every limit in limits { stays_below(limit.amount, switch_count) }
-}
-
-pub spec fn is_best(tables: Tables, answer: [Switch]) -> Bool {
-  every other: SpecSet<Switch> { tables.at(SpecSet.of(answer)) <= tables.at(other) }
 }
 
 // If the optimizer's answer is the best for the tables, then it's the best for the score.
@@ -163,4 +160,32 @@ pub fn solve_within(
   spec is_allowed = are_kept(limits, chosen) and others.at(chosen) == 0
   prove score.at(chosen) >= objective.at(chosen) + if is_allowed { 0 } else { weight }
   solved
+}
+
+// The tables that go to the optimizer, and the report on its answer.
+pub data Reported { tables: Tables, report: Report }
+
+// If the strict rules can all be kept, then the report on any best answer says that they are, no
+// setting that keeps them has a better total, and that total is the answer's value in the tables.
+pub fn solve_problem(problem: Problem, answer: [Switch]) -> Reported fails ProblemError {
+  claim if succeeds and is_best(result.tables, answer) {
+    every on: SpecSet<Switch> {
+      if problem.allows(on) {
+        result.report.keeps_strict_rules
+          and if problem.wants_highest {
+            problem.total_at(on) <= result.report.total == -result.tables.at(SpecSet.of(answer))
+          } else {
+            problem.total_at(on) >= result.report.total == result.tables.at(SpecSet.of(answer))
+          }
+      }
+    }
+  }
+
+  prepared = problem.prepare()
+  report = prepared.report(answer)
+
+  spec chosen = SpecSet.of(prepared.packed.unpack(answer).keys())
+  prove prepared.packed.stands_for(answer, chosen) and problem.is_named(chosen, report.on)
+  prove report.is_true_of(problem, chosen)
+  Reported { tables: prepared.tables(), report }
 }

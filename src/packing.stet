@@ -1,18 +1,67 @@
 // Turns a score into tables whose switches have no gaps, and reads an answer for them back.
 
 import ../fixing { Fixing, fix_evident }
-import ../pairs { Tables, reduce }
+import ../pairs { Tables, completed, reduce }
 import ../scores { NumberingError, Score, Switch, Term, TooLarge }
-import ./groups { is_group }
+import ./groups { is_all_on, is_group }
+import ./polynomial { same_value, share }
+import ./substitution { overridden, with_switch }
 
 // The tables' first switches stand for `unfixed`, in order, and the others are helpers.
 pub data Packed { tables: Tables, unfixed: List<Switch>, fixed_on: List<Switch> }
 
 pub fn pack(score: Score) -> Packed fails TooLarge | NumberingError {
+  claim if succeeds { result.never_flatters(score) and result.loses_nothing(score) }
+  claim if succeeds { is_group(result.unfixed) }
+
   fixing = fix_evident(score)
   unfixed = fixing.rest.switches()
-  reduction = reduce(renumbered(fixing.rest, unfixed), unfixed.size)
-  Packed { tables: reduction.tables(), unfixed, fixed_on: fixing.complete([]) }
+  compact = renumbered(fixing.rest, unfixed)
+  reduction = reduce(compact, unfixed.size)
+  packed = Packed { tables: reduction.tables(), unfixed, fixed_on: fixing.complete([]) }
+
+  prove every answer: List<Switch> {
+    every on: SpecSet<Switch> {
+      if packed.stands_for(answer, on) { score.at(on) <= packed.tables.at(SpecSet.of(answer)) }
+    }
+  } by {
+    prove every at, switch in packed.unfixed { on.has(switch) == SpecSet.of(answer).has(at) } by {
+      prove fixing.rest.polynomial.has(switch) and not fixing.fixed.has(switch)
+      prove not packed.fixed_on.has(switch)
+      prove on.has(switch) == packed.turns_on(answer, switch)
+      prove packed.unfixed.get(at) == switch
+      prove every number in answer { (packed.unfixed.get(number) == switch) == (number == at) }
+    }
+
+    prove correspond(packed.unfixed, on, SpecSet.of(answer))
+    prove every switch: Switch { on.has(switch) == overridden(on, fixing.fixed).has(switch) }
+    same_value(score.polynomial, on, overridden(on, fixing.fixed))
+    prove compact.at(SpecSet.of(answer)) <= packed.tables.at(SpecSet.of(answer))
+  }
+
+  prove every on: SpecSet<Switch> {
+    packed.tables.at(completed(positions(packed.unfixed, on), reduction.helpers)) <= score.at(on)
+  } by {
+    prove correspond(packed.unfixed, on, positions(packed.unfixed, on))
+  }
+
+  packed
+}
+
+// No answer has a lower value in the tables than the setting that it stands for has in the score.
+pub spec fn Packed.never_flatters(self, score: Score) -> Bool {
+  every answer: List<Switch> {
+    every on: SpecSet<Switch> {
+      if @stands_for(answer, on) { score.at(on) <= @tables.at(SpecSet.of(answer)) }
+    }
+  }
+}
+
+// For any setting, some answer is at least as good.
+pub spec fn Packed.loses_nothing(self, score: Score) -> Bool {
+  every on: SpecSet<Switch> {
+    any answer: SpecSet<Switch> { @tables.at(answer) <= score.at(on) }
+  }
 }
 
 // The switch is fixed on, or the answer has the number that stands for it.
@@ -42,6 +91,13 @@ pub fn Packed.unpack(self, answer: [Int]) -> Set<Switch> {
 fn renumbered(score: Score, switches: [Switch]) -> Score fails TooLarge {
   proved require is_group(switches)
   proved require every switch: Switch { switches.has(switch) == score.polynomial.has(switch) }
+  claim if succeeds {
+    every on: SpecSet<Switch> {
+      every answer: SpecSet<Switch> {
+        if correspond(switches, on, answer) { result.at(answer) == score.at(on) }
+      }
+    }
+  }
 
   var numbers = Map<Switch, Switch>()
   for at, switch in switches {
@@ -50,8 +106,33 @@ fn renumbered(score: Score, switches: [Switch]) -> Score fails TooLarge {
     numbers[switch] = at
   }
 
-  Score.of(score.polynomial.weights.map((group, weight) => Term {
-    weight: Int(weight),
-    switches: group.map(switch => numbers[switch]),
-  }))
+  terms = score.terms()
+  moved = terms.map(term => Term { ..term, switches: term.switches.map(switch => numbers[switch]) })
+  prove every on: SpecSet<Switch> {
+    every answer: SpecSet<Switch> {
+      if correspond(switches, on, answer) {
+        moved.sum(term => share(term.switches, term.weight, answer))
+          == terms.sum(term => share(term.switches, term.weight, on))
+      }
+    }
+  } by {
+    prove every at, term in terms {
+      is_all_on(moved[at].switches, answer) == is_all_on(term.switches, on)
+    }
+  }
+
+  Score.of(moved)
+}
+
+// The answer has the positions of just those switches in the list that are on.
+spec fn correspond(switches: [Switch], on: SpecSet<Switch>, answer: SpecSet<Switch>) -> Bool {
+  every at, switch in switches { answer.has(at) == on.has(switch) }
+}
+
+spec fn positions(switches: [Switch], on: SpecSet<Switch>) -> SpecSet<Switch> {
+  require switches.size <= 1 << 56
+  claim correspond(switches, on, result)
+
+  last = switches.last() else return SpecSet()
+  with_switch(positions(switches[..switches.size - 1], on), switches.size - 1, on.has(last))
 }

@@ -1,27 +1,114 @@
 // Turns a named problem into one score to minimize, and packs that.
 
-import ../penalties { strict_weight }
+import ../pairs { is_best }
+import ../penalties { can_be_free, costs_at_best, stays_below, strict_weight }
 import ../problems { Problem, ProblemError }
-import ../scores { NumberingError, Score, TooLarge }
+import ../scores { NumberingError, Score, Switch, TooLarge }
+import ./numbering { agree_below }
 import ./packing { Packed, pack }
-import ./rules { Rule }
+import ./rules { Rule, all_allow, charges_at, judged_alike }
 
 pub fn prepare(problem: Problem) -> Packed fails ProblemError {
-  pack(whole_score(problem)) catch _ {
+  claim if succeeds { solves(result, problem) }
+
+  pack_whole(problem) catch _ {
     name = culprit(problem) else fail :too_large
     fail :rule_too_large(name)
   }
 }
 
-fn whole_score(problem: Problem) -> Score fails TooLarge | NumberingError {
-  var total = to_minimize(problem)
-  var strict = Score.zero(), switch_count: Size = problem.names.size
-  for rule in problem.rules {
-    invariant switch_count >= problem.names.size
+// If any setting keeps the strict rules, then so does a best answer, it costs no more, and its cost
+// is its value in the tables.
+pub spec fn solves(packed: Packed, problem: Problem) -> Bool {
+  every answer: List<Switch> {
+    every chosen: SpecSet<Switch> {
+      every on: SpecSet<Switch> {
+        if is_best(packed.tables, answer)
+            and packed.stands_for(answer, chosen)
+            and problem.allows(on) {
+          problem.allows(chosen)
+            and problem.cost_at(chosen) <= problem.cost_at(on)
+            and problem.cost_at(chosen) == packed.tables.at(SpecSet.of(answer))
+        }
+      }
+    }
+  }
+}
 
-    prove rule.demand.is_counted(problem.names.size)
+fn pack_whole(problem: Problem) -> Packed fails TooLarge | NumberingError {
+  claim if succeeds { solves(result, problem) }
+
+  score = whole_score(problem)
+  packed = pack(score)
+  prove every answer: List<Switch> {
+    every on: SpecSet<Switch> {
+      if is_best(packed.tables, answer) and problem.allows(on) {
+        packed.tables.at(SpecSet.of(answer)) <= problem.cost_at(on)
+      }
+    }
+  }
+
+  packed
+}
+
+fn whole_score(problem: Problem) -> Score fails TooLarge | NumberingError {
+  claim if succeeds { models(result, problem) }
+
+  spec own_count = problem.names.size
+  var total = to_minimize(problem), strict = Score.zero(), switch_count: Size = problem.names.size
+  spec objective = total
+  for at, rule in problem.rules {
+    invariant switch_count >= own_count
+    invariant stays_below(total, switch_count) and stays_below(strict, switch_count)
+    invariant every on: SpecSet<Switch> {
+      total.at(on) >= objective.at(on) + charges_at(problem.rules[..at], on) and strict.at(on) >= 0
+    }
+
+    invariant if can_all_be_kept(problem.rules) {
+      every on: SpecSet<Switch> { all_allow(problem.rules[..at], on) or strict.at(on) >= 1 }
+    }
+
+    invariant every on: SpecSet<Switch> {
+      if all_allow(problem.rules[..at], on) {
+        can_settle(
+          total,
+          strict,
+          on,
+          own_count,
+          objective.at(on) + charges_at(problem.rules[..at], on),
+        )
+      }
+    }
+
+    prove rule.demand.is_counted(own_count)
+    spec (earlier_total, earlier_strict, next_slack) = (total, strict, switch_count)
     penalty = rule.penalty(edit switch_count)
     if rule.price is none { strict.add(penalty) } else { total.add(penalty) }
+
+    prove every on: SpecSet<Switch> {
+      if all_allow(problem.rules[..at + 1], on) {
+        can_settle(
+          total,
+          strict,
+          on,
+          own_count,
+          objective.at(on) + charges_at(problem.rules[..at + 1], on),
+        )
+      }
+    } by {
+      spec cost = objective.at(on) + charges_at(problem.rules[..at], on)
+      prove all_allow(problem.rules[..at], on) and rule.allows(on)
+      prove every filled: SpecSet<Switch> {
+        if agree_below(own_count, on, filled)
+            and earlier_total.at(filled) == cost
+            and earlier_strict.at(filled) == 0 {
+          can_settle(total, strict, on, own_count, cost + rule.charge_at(on))
+        }
+      } by {
+        prove rule.demand.miss_at(filled) == rule.demand.miss_at(on)
+        prove costs_at_best(penalty, filled, next_slack, rule.charge_at(on))
+      }
+    }
   }
 
   // The weight might not fit, and that's no reason to refuse a problem that has no use for it.
@@ -30,6 +117,36 @@ fn whole_score(problem: Problem) -> Score fails TooLarge | NumberingError {
   // Breaking a strict rule has to cost more than it could save in charges too.
   weight = strict_weight(total)
   total.plus(strict.scaled(weight))
+}
+
+// With its slack set best, a setting that keeps the strict rules scores just its cost, and one that
+// breaks them scores worse than any that keeps them.
+spec fn models(score: Score, problem: Problem) -> Bool {
+  every on: SpecSet<Switch> {
+    if problem.allows(on) {
+      costs_at_best(score, on, problem.names.size, problem.cost_at(on))
+        and every other: SpecSet<Switch> {
+          problem.allows(other) or score.at(other) > problem.cost_at(on)
+        }
+    }
+  }
+}
+
+spec fn can_all_be_kept(rules: [Rule]) -> Bool {
+  any on: SpecSet<Switch> { all_allow(rules, on) }
+}
+
+// One setting of the slack gives the total this cost, and makes the strict penalties 0.
+spec fn can_settle(
+  total: Score,
+  strict: Score,
+  on: SpecSet<Switch>,
+  own_count: Int,
+  cost: Int,
+) -> Bool {
+  any filled: SpecSet<Switch> {
+    agree_below(own_count, on, filled) and total.at(filled) == cost and strict.at(filled) == 0
+  }
 }
 
 fn to_minimize(problem: Problem) -> Score {
