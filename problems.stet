@@ -34,8 +34,6 @@ pub type Problem {
   claim stays_below(@objective, @names.size) and are_counted(@rules, @names.size)
   claim @rule_names.keys() == @rules.map(rule => rule.name)
 
-pub Problem is Equal
-
 // A problem as it was when it was prepared, with its tables.
 pub type Prepared { internal readonly problem: Problem, internal readonly packed: Packed }
 

@@ -46,7 +46,11 @@ test "what's refused is named, and leaves the problem as it was" {
   expect problem.add_rule("early", demand) fails :unknown_switch_in_rule("early", 2)
   expect problem.minimize(early) fails :unknown_switch_in_objective(2)
   expect problem.maximize(early) fails :unknown_switch_in_objective(2)
-  expect problem == small_problem()
+
+  (now, before) = (problem.prepare(), small_problem().prepare())
+  expect now.tables() == before.tables() and now.report([]) == before.report([])
+  expect problem.add_switch("c") == 2
+  for name in ["free", "early"] { expect problem.add_rule(name, demand) succeeds }
 }
 
 test "a rule and a switch may share a name" {
