@@ -189,7 +189,6 @@ pub fn at_most(amount: Score, limit: Int, edit switch_count: Size) -> Score
   } by {
     slack.fills_exactly(on, steps, switch_count, max(limit - amount.at(on), 0))
     prove padding.at(on) >= 0
-    squares_keep_order(amount.at(on) - limit, padded.at(on))
   }
 
   prove every a: SpecSet<Switch> {

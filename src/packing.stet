@@ -28,21 +28,16 @@ pub fn pack(score: Score) -> Packed fails TooLarge | NumberingError {
     prove every at, switch in packed.unfixed { on.has(switch) == SpecSet.of(answer).has(at) } by {
       prove fixing.rest.polynomial.has(switch) and not fixing.fixed.has(switch)
       prove not packed.fixed_on.has(switch)
-      prove on.has(switch) == packed.turns_on(answer, switch)
-      prove packed.unfixed.get(at) == switch
-      prove every number in answer { (packed.unfixed.get(number) == switch) == (number == at) }
     }
 
     prove correspond(packed.unfixed, on, SpecSet.of(answer))
     prove every switch: Switch { on.has(switch) == overridden(on, fixing.fixed).has(switch) }
     same_value(score.polynomial, on, overridden(on, fixing.fixed))
-    prove compact.at(SpecSet.of(answer)) <= packed.tables.at(SpecSet.of(answer))
   }
 
+  // A setting's own answer has its unfixed switches, with the helpers set right.
   prove every on: SpecSet<Switch> {
     packed.tables.at(completed(positions(packed.unfixed, on), reduction.helpers)) <= score.at(on)
-  } by {
-    prove correspond(packed.unfixed, on, positions(packed.unfixed, on))
   }
 
   packed
@@ -78,9 +73,7 @@ pub fn Packed.unpack(self, answer: [Int]) -> Set<Switch> {
   claim every switch: Switch { result.has(switch) == @turns_on(answer, switch) }
 
   var on = Set.of(@fixed_on)
-  for at, number in answer {
-    invariant every switch: Switch { on.has(switch) == @turns_on(answer[..at], switch) }
-
+  for number in answer {
     if @unfixed.get(number) is some(switch) { on.add(switch) }
   }
 

@@ -85,6 +85,7 @@ fn whole_score(problem: Problem) -> Score fails TooLarge | NumberingError {
     penalty = rule.penalty(edit switch_count)
     if rule.price is none { strict.add(penalty) } else { total.add(penalty) }
 
+    // Set the earlier slack first. This rule's can then be set without disturbing it.
     prove every on: SpecSet<Switch> {
       if all_allow(problem.rules[..at + 1], on) {
         can_settle(

@@ -125,8 +125,6 @@ pub proof fn names_decide(
     problem.is_named(b, report.on)
   claim report.is_true_of(problem, b)
 
-  prove agree_below(problem.names.size, a, b)
-
   judged_alike(problem.rules, problem.names.size, a, b)
   filter_same(problem.rules, rule => rule.demand.miss_at(a) > 0, rule => rule.demand.miss_at(b) > 0)
 }

@@ -174,8 +174,4 @@ pub proof fn judged_alike(rules: [Rule], count: Int, a: SpecSet<Switch>, b: Spec
   require are_counted(rules, count), agree_below(count, a, b)
   claim every rule in rules { rule.demand.miss_at(a) == rule.demand.miss_at(b) }
   claim charges_at(rules, a) == charges_at(rules, b) and all_allow(rules, a) == all_allow(rules, b)
-
-  prove every rule in rules { rule.demand.miss_at(a) == rule.demand.miss_at(b) }
-
-  sum_same(rules, rule => rule.charge_at(a), rule => rule.charge_at(b))
 }

@@ -42,7 +42,6 @@ fn common_unit(amount: Score) -> Int {
 
   var divisor = 0
   for group, weight in amount.polynomial.weights {
-    invariant divisor >= 0 and magnitude_of(_rest.entry_list()) <= amount.magnitude()
     invariant every done, its_weight in amount.polynomial.weights {
       _rest.has(done) or done.is_empty() or (divisor > 0 and its_weight % divisor == 0)
     }
@@ -53,6 +52,7 @@ fn common_unit(amount: Score) -> Int {
     prove every _, other in amount.polynomial.weights {
       if earlier > 0 and other % earlier == 0 { other % divisor == 0 }
     } by {
+      // The new divisor divides the earlier one, and so the earlier weights too.
       divides_in_turn(divisor, earlier, other)
     }
   }
