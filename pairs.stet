@@ -165,8 +165,20 @@ pub fn Tables.is_safe_for_floats(self) -> Bool {
   claim result == (size_of(@constant) + sizes <= 9_007_199_254_740_992)
 
   var magnitude = i128(@constant).abs()
-  for single in @singles { magnitude += i128(single.weight).abs() }
-  for pair in @pairs { magnitude += i128(pair.weight).abs() }
+  for at, single in @singles {
+    // An importer's `claim never panics` needs this limit spelled out.
+    invariant 0 <= magnitude <= (1 + at) * (1 << 63)
+
+    magnitude += i128(single.weight).abs()
+  }
+
+  for at, pair in @pairs {
+    // The same goes for this one.
+    invariant 0 <= magnitude <= (1 + @singles.size + at) * (1 << 63)
+
+    magnitude += i128(pair.weight).abs()
+  }
+
   magnitude <= 1 << 53
 }
 

@@ -22,6 +22,7 @@ import local/scores/conditions { any_of, is_off, is_on }
 import local/scores/fixing { fix_evident }
 import local/scores/pairs { reduce }
 import local/scores/penalties { at_least, at_most_one, exactly_one, strict_weight }
+import local/scores/problems { Problem }
 
 fn describe(weight: Int) -> Text {
   claim never panics
@@ -37,6 +38,19 @@ fn describe(weight: Int) -> Text {
   "{reduction.tables().constant} {amount} {amount.value(on)} {amount.flip_effects(on)}"
 }
 
-fn main() { Console.print(describe(Env.args().size)) }
+fn solve(weight: Int) -> Text {
+  claim never panics
+
+  var problem = Problem()
+  amount = Score.weighted([(problem.add_switch("a"), weight), (problem.add_switch("b"), 2)])
+  problem.maximize(amount)
+  problem.add_rule("strict", :at_most(amount, weight))
+  problem.add_rule("priced", :holds(is_off(0)), price: weight)
+  prepared = problem.prepare()
+  name = prepared.name_of(weight) else ""
+  "{prepared.tables().is_safe_for_floats()} {name} {prepared.report([weight])}"
+}
+
+fn main() { Console.print(describe(Env.args().size) + solve(Env.args().size)) }
 STET
 stet prove

@@ -1,12 +1,12 @@
 // Turns a named problem into one score to minimize, and packs that.
 
 import ../pairs { is_best }
-import ../penalties { can_be_free, costs_at_best, stays_below, strict_weight }
+import ../penalties { costs_at_best, stays_below, strict_weight }
 import ../problems { Problem, ProblemError }
 import ../scores { NumberingError, Score, Switch, TooLarge }
 import ./numbering { agree_below }
 import ./packing { Packed, pack }
-import ./rules { Rule, all_allow, charges_at, judged_alike }
+import ./rules { Rule, all_allow, charges_at }
 
 pub fn prepare(problem: Problem) -> Packed fails ProblemError {
   claim if succeeds { solves(result, problem) }
