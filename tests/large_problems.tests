@@ -1,8 +1,9 @@
-// Problems whose numbers are near the limits.
+// Problems whose numbers are near the limits, or that have many rules.
 
 import scores { Score }
 import scores/conditions { differ, is_off, is_on }
 import scores/problems { Demand, Problem }
+import ./model { numbers }
 import ./stating { problem_with, weighing }
 
 // A problem whose first rule is never the one to blame.
@@ -71,4 +72,17 @@ test is_safe_for_floats {
   (1 << 51) + 1, 0 => false
   1 << 51, -1      => false
   0, -(1 << 53)    => true
+}
+
+test "a report on many rules doesn't go through the whole answer for each" {
+  length = 20_000
+  var problem = Problem()
+  for at in 0..length {
+    (a, b) = (problem.add_switch("a{at}"), problem.add_switch("b{at}"))
+    problem.add_rule("apart {at}", :holds(differ(is_on(a), is_on(b))), price: 3)
+  }
+
+  report = problem.prepare().report(numbers(0, 2 * length))
+  expect report.on.size == 2 * length and report.broken.size == length
+  expect report.total == 3 * length
 }
