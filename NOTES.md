@@ -33,7 +33,7 @@
 - A new problem asks for the lowest of the objective 0, and a later objective replaces an earlier one.
 - Names are compared exactly, so "a", "A" and " a" are three names, and a space isn't an empty one.
 - A strict rule's coarsest unit is the greatest common divisor of its amount's weights, apart from the constant.
-- A priced rule stays in my own units, since its charge does. So it's too large if it can be missed by more than about 3 billion, even if it can't be kept.
+- A priced rule stays in my own units, since its charge does. So it's too large if its amount can be more than about 3 billion from its number, and sooner at a higher price. That holds even if it can't be kept, but not for a limit that the amount's bounds always keep.
 - Strict rules outweigh the objective and all the charges together, so a large priced rule makes the strict ones larger too.
 - A rule that's too large is refused when the problem is prepared, and not when it's added. If several are, the first is named.
 - A report is refused, with the rule's name, if a miss is more than 2^63 - 1.

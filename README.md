@@ -37,7 +37,7 @@ demo/main.stet packs for a hike, with strict rules and a priced one. Build it wi
 
 ## Stating a problem
 - **Add switches by name,** at any time. `add_switch` returns numbers from 0, for use in scores and conditions. `minimize` or `maximize` sets the objective, which is a score.
-- **A rule** is `:holds(condition)`, `:at_most(amount, number)`, `:at_least(amount, number)` or `:exactly(amount, number)`, where an amount is any score. Its *miss* is 0 if it's kept. Otherwise that's 1 for a condition, and for an amount, its distance from the number.
+- **A rule** is `:holds(condition)`, `:at_most(amount, number)`, `:at_least(amount, number)` or `:exactly(amount, number)`, where an amount is any score. A kept rule's *miss* is 0, a broken condition's is 1, and a broken amount's is its distance from the number.
 - **A rule is strict unless it has a price.** Then it charges price × miss × miss. The *total* is the objective plus the charges, or minus them if you want the highest.
 - **`prepare` gives tables to minimize,** whichever way you want the objective. Their switches are numbered from 0 without gaps. Your unfixed ones come first, and `name_of` says which they are. If your optimizer uses floats, ask `tables().is_safe_for_floats()` first.
 - **`report` takes any answer,** as a list of the tables' switches that are on. It gives `on`, `objective`, `total`, `keeps_strict_rules` and `broken`, by your named switches alone. Look at `keeps_strict_rules`, since an optimizer's answer may be poor, and rules that can't be kept aren't an error.
@@ -72,7 +72,7 @@ fn main() {
 
 - **A switch is a number** from 0, and a list of them is a `List<Switch>`. A setting is the list of the switches that are on.
 - **Lower is better.** To look for the highest value, use `negated()` before you add penalties, fix or reduce.
-- **Weights are exact.** A call fails with `TooLarge` if the sizes of a score's weights would add up to more than 2^63 - 1. A limit's penalty is a square, which the strict weight then multiplies, so use the coarsest units that you can. An optimizer that uses floats is only exact up to 2^53.
+- **Weights are exact.** A call fails with `TooLarge` if the sizes of a score's weights would add up to more than 2^63 - 1. A limit's penalty is a square, which the strict weight then multiplies, so use the coarsest units that you can. An optimizer that uses floats is only exact up to 2^53, which `is_safe_for_floats` tests.
 - **You say how many switches you have,** and new ones are numbered from there. Keep a `var switch_count: Size`, let `at_most` and `at_least` raise it, and pass it to `reduce` last.
 - **An answer still has the limits' slack switches,** since `without_helpers` only removes those of `reduce`. Skip the numbers past your own. If the optimizer isn't exact, it may keep a limit and still set its slack wrongly, so test the amount and not the penalty.
 
@@ -87,15 +87,22 @@ fn main() {
 
 Some conditions have no short polynomial. `any_of` n switches has 2^n - 1 terms, and `all_of` n `is_off`s has 2^n, so past about 20 they will use up your memory. To require one of many, use the rule `:at_least(count(switches), 1)` or the penalty `at_least`, which stay in pairs.
 
-On a million random terms, bench/main.stet took 0.3 s to add them up, 1.5 s to fix switches and 5 s to reduce them, in 700 MB. Fixing one term of a million switches took 1.3 s. Reducing takes time as the square of a term's length, which is about 4 s for 100,000 switches.
+On a million random terms, bench/main.stet took 0.3 s to add them up, 1.5 s to fix switches and 5 s to reduce them, in 700 MB. Fixing one term of a million switches took 1.3 s. Reducing takes time as the square of a term's length, which is about 4 s for 100,000 switches. A problem with 100,000 switches and 200,000 short rules took 4.4 s to prepare, and 30 ms to report on.
 
 ## What's proved
+### A named problem
+- A switch, an objective or a rule is refused just when its name is empty or taken, its price is below 1, or it uses a switch that hasn't been added. The problem is then unchanged. Otherwise it's stored as you gave it, and nothing else changes.
+- For any answer, the report's objective, total, `keeps_strict_rules`, and broken rules with their misses are exactly true of the names that it lists. The names and the broken rules are in the order that you added them.
+- An answer is refused if it has a number that the tables lack. Otherwise it's refused only if a miss or the total doesn't fit in an Int.
+- Whenever a problem is prepared and some setting keeps its strict rules, the report on any best answer says that they're kept, and no setting that keeps them has a better total. The answer's value in the tables is that total, negated if you want the highest. That a problem is prepared when it should be is only tested.
+- Tables are called safe for floats exactly when the sizes of their weights and constant add up to at most 2^53.
+
 ### The answers
 These hold for all scores and settings, whenever the call succeeds.
 - Adding, subtracting, scaling, multiplying and substituting give exactly the values that they should. An `add` that fails changes nothing.
 - Two scores are `==` exactly when they agree on every setting, and then `terms()` lists identical terms, which add up to the score. `switches()` lists just the switches that can change its value.
 - A condition is 1 when its logic says that it holds, and otherwise 0.
-- A penalty is 0 when its rule is kept, and at least 1 when it's broken. For a count or a target it's exactly the square of the distance, and for `at_most_one` the number of pairs that are on. For a limit, some setting of the slack switches makes a kept rule 0, and none makes a broken one 0. `strict_weight` is more than the gap between any two values of the score.
+- A penalty is 0 when its rule is kept, and at least 1 when it's broken. For a count or a target it's exactly the square of the distance, and for `at_most_one` the number of pairs that are on. For a limit, the best setting of the slack switches makes a kept rule 0, and a broken one the square of the distance. `strict_weight` is more than the gap between any two values of the score.
 - The effect of a flip is the score after it minus the score before it. `flip_effects` has an entry for each of the score's switches, in order, and no others.
 - No setting gets worse when the fixed switches are put as `fix_evident` fixed them, so an optimum is kept. The rest has the values that the score has with those switches fixed, and no switch in it is evident. Each of the score's switches is either fixed or in the rest, and no other switch is.
 - After reduction, no term has more than two switches. For each setting of your switches, the helpers that `with_helpers` picks give exactly the original score, and any other setting of the helpers gives more.
@@ -123,8 +130,11 @@ To have the same proved of your own code, write `must terminate` in its file and
 
 ## What's only tested
 The tests mostly compare with a plain model that tries every setting of a few switches, with weights of every size. They cover:
+- that a problem is prepared unless it's too large, even if its rules can't be kept, and which culprit a refusal names;
+- that a strict rule gives the same tables in any units;
+- that a problem's tables have no gaps, that your unfixed switches come first, what `name_of` says, and that a switch which nothing depends on is off;
 - that `reduce` is refused only if its answer doesn't fit, and that a limit isn't refused for the size of a constant that's near it;
-- exactly how much a broken limit costs, and how many slack switches a limit takes;
+- how many slack switches a limit takes;
 - the whole path with rules that can't all be kept;
 - that a switch which is evidently as good either way is fixed off, and that long terms don't slow fixing or `all_of`;
 - which pairs get helpers, and exactly what their penalties are;
