@@ -1,8 +1,7 @@
 # Notes
 
 ## Open questions about the spec
-- **When is one rule "alone" too large?** A strict rule's penalty is multiplied by a weight that comes from the objective, so its size isn't all its own. Here a rule is named if it's too large with nothing else in the problem. Failing that, and if the objective fits by itself, a strict rule is named if it's too large at the weight that the objective alone calls for. The alternative is to name no rule in that second case, which is the usual way for a budget to be too large.
-- **Should a strict rule that can't be kept still pull the answer toward it?** Here it doesn't, if its amount's bounds or units show that it can't be kept. It's left out of the tables, so that it's never an error however far off it is, and every report lists it as broken. The alternative is to come as close as possible, which could be too large.
+- **Does a strict rule still pull the answer toward it, once my pins plainly rule it out?** Here it doesn't, just as if it couldn't be kept without them. So if I pin on a project that's over the budget by itself, a best answer ignores that budget, and its report lists the budget as broken. The alternative is to come as close to the budget as the pins allow.
 
 ## Rules that must always hold
 1. A score that I build by adding, multiplying or substituting has exactly the value that I'd get by hand, for every setting. If it's too large, I'm told, and if it isn't, it's never refused.
@@ -14,9 +13,11 @@
 7. If my strict rules can all be kept, then the optimizer's best answer reads back as the best setting that keeps them.
 8. No input makes a call panic or run forever, though one can use up my memory.
 9. For any answer to a prepared problem, however poor, the report is exactly true of the names that it lists.
-10. If a problem's strict rules can all be kept, every best answer for its tables keeps them, and no setting that keeps them has a better total. The tables' value there is the total, negated if I want the highest.
+10. If a problem's strict rules and pins can all be kept, every best answer for its tables keeps them, and no setting that keeps them has a better total. The tables' value there is the total, negated if I want the highest.
 11. A switch, an objective or a rule that's refused leaves the problem as it was, and changing a problem never alters what was prepared from it.
 12. Whatever is too large, in the tables or in a report, is refused and never rounded.
+13. For any answer, however poor, the report lists every switch that I pinned on, and none that I pinned off. No pinned switch is in the tables.
+14. Pinning never alters the prepared problem that it starts from.
 
 ## Other rules that a user would notice
 - A switch that's listed twice in a term, a setting or a counting rule counts once.
@@ -36,4 +37,8 @@
 - A priced rule stays in my own units, since its charge does. So it's too large if its amount can be more than about 3 billion from its number, and sooner at a higher price. That holds even if it can't be kept, but not for a limit that the amount's bounds always keep.
 - Strict rules outweigh the objective and all the charges together, so a large priced rule makes the strict ones larger too.
 - A rule that's too large is refused when the problem is prepared, and not when it's added. If several are, the first is named.
+- A rule is named if it's too large with nothing else in the problem. Failing that, and if the objective fits by itself, a strict rule is named if it's too large at the weight that the objective alone calls for.
 - A report is refused, with the rule's name, if a miss is more than 2^63 - 1.
+- A switch that was fixed as evident, or that nothing depends on, can be pinned either way. A pin can also bring back into the tables a switch that had been fixed.
+- The order of my pins makes no difference to the tables.
+- A pin is refused if the new tables would be too large, as when it brings back long terms with weights near the limit. The culprit is named as it is when a problem is prepared.
