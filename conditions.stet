@@ -50,6 +50,11 @@ pub fn Condition.worth(self, weight: Int) -> Score fails TooLarge {
   @score.scaled(weight)
 }
 
+// Returns the condition on the other switches, once these are fixed as on (true) or off (false).
+internal fn Condition.given(self, fixed: Map<Switch, Bool>) -> Condition {
+  Condition { score: @score.given(fixed) }
+}
+
 // Returns the condition that always holds, or the one that never does.
 pub fn constant(holds: Bool) -> Condition {
   claim every on: SpecSet<Switch> { result.holds_at(on) == holds }

@@ -34,8 +34,12 @@ pub type Problem {
   claim stays_below(@objective, @names.size) and are_counted(@rules, @names.size)
   claim @rule_names.keys() == @rules.map(rule => rule.name)
 
-// A problem as it was when it was prepared, with its tables.
-pub type Prepared { internal readonly problem: Problem, internal readonly packed: Packed }
+// A problem as it was when it was prepared, with its tables and the switches pinned since then.
+pub type Prepared {
+  internal readonly problem: Problem,
+  internal readonly pins: Map<Switch, Bool> = Map(),
+  internal readonly packed: Packed,
+}
 
 // Why a call was refused. It then changed nothing.
 pub type ProblemError =
@@ -49,6 +53,8 @@ pub type ProblemError =
   | rule_too_large(Text)
   | too_large
   | not_in_tables(Int)
+  | no_such_switch(Text)
+  | pinned_the_other_way(Text)
 
 pub ProblemError is Shown {
   fn text(self) -> Text {
@@ -67,6 +73,8 @@ pub ProblemError is Shown {
       :rule_too_large(name) => "the rule \"{name}\" is too large for 64 bits"
       :too_large => "the problem as a whole is too large for 64 bits"
       :not_in_tables(number) => "the answer has switch {number}, which the tables don't"
+      :no_such_switch(name) => "the prepared problem has no switch named \"{name}\""
+      :pinned_the_other_way(name) => "the switch \"{name}\" is already pinned the other way"
     }
   }
 }
@@ -173,6 +181,30 @@ pub fn Problem.prepare(self) -> Prepared fails ProblemError {
   }
 
   Prepared { problem: self, packed: preparing.prepare(self) }
+}
+
+// Returns a new prepared problem, in which the switch is always on (true) or always off (false) and
+// isn't in the tables. Those are numbered afresh, and take about as long as `prepare` to work out.
+// Pins that make the strict rules impossible aren't an error.
+pub fn Prepared.pin(self, name: Str, is_on: Bool) -> Prepared fails ProblemError {
+  switch = @problem.names.position(name) else fail :no_such_switch(name)
+  if @pins.get(switch) is some(earlier) {
+    if earlier != is_on { fail :pinned_the_other_way(name) }
+    return self
+  }
+
+  var pins = copy @pins
+  pins[switch] = is_on
+
+  // Start from the problem and not from its tables, since a switch that was evident may not be now.
+  packed = preparing.prepare(@problem.given(pins))
+  Prepared { problem: @problem, pins, packed: packed.with_pins(pins) }
+}
+
+// Returns the problem with the pins put into its objective and its rules.
+fn Problem.given(self, pins: Map<Switch, Bool>) -> Problem {
+  rules = @rules.map(rule => Rule { ..rule, demand: rule.demand.given(pins) })
+  Problem { ..self, objective: @objective.given(pins), rules }
 }
 
 // Returns the tables to minimize, even if you want the highest. Their switches are your unfixed

@@ -80,6 +80,13 @@ pub fn Packed.unpack(self, answer: [Int]) -> Set<Switch> {
   on
 }
 
+// Has every answer turn on the switches that are pinned on. The score mustn't have had any that are
+// pinned, so those that are pinned off are off already.
+pub fn Packed.with_pins(take self, pins: Map<Switch, Bool>) -> Packed {
+  @fixed_on.append(pins.keys().filter(switch => pins[switch]))
+  self
+}
+
 // Gives each switch the number of its position in the list.
 fn renumbered(score: Score, switches: [Switch]) -> Score fails TooLarge {
   proved require is_group(switches)

@@ -86,6 +86,16 @@ pub fn Demand.miss(self, on: Set<Switch>) -> i128 {
   }
 }
 
+// Returns the demand on the other switches, once these are pinned as on (true) or off (false).
+pub fn Demand.given(self, pins: Map<Switch, Bool>) -> Demand {
+  match self {
+    :holds(condition) => :holds(condition.given(pins))
+    :at_most(amount, limit) => :at_most(amount.given(pins), limit)
+    :at_least(amount, limit) => :at_least(amount.given(pins), limit)
+    :exactly(amount, target) => :exactly(amount.given(pins), target)
+  }
+}
+
 // With its slack set best, a priced rule's penalty is its charge. A strict rule's is 0 if it's kept
 // and otherwise at least 1, and has yet to be multiplied by the strict weight.
 pub fn Rule.penalty(self, edit switch_count: Size) -> Score fails TooLarge | NumberingError {

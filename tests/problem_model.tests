@@ -95,7 +95,7 @@ fn setting_of(report: Report) -> List<Switch> {
   numbers(0, 4).filter(switch => report.on.has(names[switch]))
 }
 
-fn unfixed_names(prepared: Prepared) -> List<Text> {
+pub fn unfixed_names(prepared: Prepared) -> List<Text> {
   numbers(0, prepared.tables().switch_count).filter_map(switch => prepared.name_of(switch))
 }
 

@@ -9,17 +9,17 @@ import ./optimizer { best_answers }
 import ./stating { problem_with, weighing }
 
 // The different reports that the best answers get.
-fn best_reports(prepared: Prepared) -> List<Report> {
+pub fn best_reports(prepared: Prepared) -> List<Report> {
   var reports = List<Report>()
   for answer in best_answers(prepared.tables()).0 { reports.push_unique(prepared.report(answer)) }
   reports
 }
 
-fn unbroken(on: List<Text>, objective: Int) -> Report {
+pub fn unbroken(on: List<Text>, objective: Int) -> Report {
   Report { on, objective, total: objective, keeps_strict_rules: true, broken: [] }
 }
 
-fn hike() -> Problem {
+pub fn hike() -> Problem {
   var problem = problem_with(["tent", "hammock", "stove", "fuel", "coffee", "chair"])
   problem.add_rule("shelter", :exactly(count([0, 1]), 1))
   problem.add_rule("burner", :holds(implies(is_on(2), is_on(3))))
@@ -29,7 +29,7 @@ fn hike() -> Problem {
   problem
 }
 
-fn kilos() -> Score { weighing([4, 1, 2, 1, 1, 3]) }
+pub fn kilos() -> Score { weighing([4, 1, 2, 1, 1, 3]) }
 
 const full_pack: List<Text> = ["hammock", "stove", "fuel", "coffee", "chair", "map"]
 
@@ -109,7 +109,7 @@ test "a strict rule outweighs a priced one" {
     == [Report { ..unbroken(["a"], 0), total: 1000, broken: [broken] }]
 }
 
-fn evident() -> Problem {
+pub fn evident() -> Problem {
   var problem = problem_with(["a", "b", "spare"])
   problem.minimize(weighing([2, -3]))
   problem

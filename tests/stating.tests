@@ -65,6 +65,9 @@ test "a refusal prints with its culprit" {
   expect "{ProblemError.price_below_one("free")}" == `the rule "free" has a price below 1`
   expect "{ProblemError.rule_too_large("huge")}" == `the rule "huge" is too large for 64 bits`
   expect "{ProblemError.not_in_tables(7)}" == "the answer has switch 7, which the tables don't"
+  expect "{ProblemError.no_such_switch("d")}" == `the prepared problem has no switch named "d"`
+  expect "{ProblemError.pinned_the_other_way("b")}"
+    == `the switch "b" is already pinned the other way`
   expect "{ProblemError.unknown_switch_in_rule("early", 2)}"
     == `the rule "early" uses switch 2, which hasn't been added`
   expect "{ProblemError.unknown_switch_in_objective(2)}"
