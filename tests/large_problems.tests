@@ -2,7 +2,7 @@
 
 import scores { Score }
 import scores/conditions { differ, is_off, is_on }
-import scores/problems { Demand, Problem }
+import scores/problems { Broken, Demand, Problem }
 import ./model { numbers }
 import ./stating { problem_with, weighing }
 
@@ -59,6 +59,30 @@ test "a strict rule that's far from being kept is no error, until a miss doesn't
   problem.add_rule("too far", :at_least(Score.constant(-1), Int.max_value()))
   prepared = problem.prepare()
   expect prepared.report([]) fails :rule_too_large("too far")
+}
+
+test "a pin is no error, however far from being kept it leaves a strict rule" {
+  var problem = problem_with(["a", "b"])
+  problem.maximize(weighing([1, 1]))
+  problem.add_rule("budget", :at_most(weighing([1 << 61, 1 << 61]), 0))
+  report = problem.prepare().pin("a", true).pin("b", true).report([])
+  expect report.broken == [Broken { rule: "budget", miss: 1 << 62 }]
+}
+
+test "an objective at the limit can be pinned either way" {
+  var problem = problem_with(["a"])
+  problem.maximize(weighing([Int.max_value()]))
+  expect problem.prepare().pin("a", true).tables().constant == -Int.max_value()
+  expect problem.prepare().pin("a", false).tables().constant == 0
+}
+
+test "a pin is refused if it brings back terms that are too large to reduce" {
+  var problem = problem_with(["a", "b", "c", "d"])
+  gated = parity().amount().plus(Score.constant(6)).times(is_on(3).score)
+  problem.minimize(gated.scaled(1 << 58))
+  prepared = problem.prepare()
+  expect prepared.pin("d", true) fails :too_large
+  expect prepared.pin("d", false).report([]).total == 0
 }
 
 fn is_safe_for_floats(weight: Int, constant: Int) -> Bool {

@@ -101,9 +101,12 @@ pub fn unfixed_names(prepared: Prepared) -> List<Text> {
 
 test "every best answer keeps the strict rules, and has the best total" (seed: u64) {
   plain = random_problem(seed)
-  prepared = stated(plain).prepare()
+  expect_best_of(settings(4), plain, stated(plain).prepare())
+}
+
+fn expect_best_of(choices: [List<Switch>], plain: Plain, prepared: Prepared) {
   sign = if plain.wants_highest { -1 } else { 1 }
-  allowed = settings(4).map(on => plain_report(plain, on)).filter(each => each.keeps_strict_rules)
+  allowed = choices.map(on => plain_report(plain, on)).filter(each => each.keeps_strict_rules)
   best = allowed.map(report => sign * report.total).min() else return
 
   (answers, value) = best_answers(prepared.tables())
@@ -116,7 +119,10 @@ test "every best answer keeps the strict rules, and has the best total" (seed: u
 
 test "a report on any answer is true of the names that it lists" (seed: u64, picks: List<u8>) {
   plain = random_problem(seed)
-  prepared = stated(plain).prepare()
+  _ = checked_report(plain, stated(plain).prepare(), picks)
+}
+
+fn checked_report(plain: Plain, prepared: Prepared, picks: [u8]) -> Report {
   switch_count = prepared.tables().switch_count
   answer = picks.map(pick => Int(pick) % (switch_count + 1)).filter(number => number < switch_count)
   report = prepared.report(answer)
@@ -126,10 +132,14 @@ test "a report on any answer is true of the names that it lists" (seed: u64, pic
   chosen = answer.filter_map(switch => prepared.name_of(switch))
   expect Set.of(report.on) == Set.of(chosen + prepared.report([]).on)
   expect prepared.report(answer + [switch_count]) fails :not_in_tables(switch_count)
+  report
 }
 
 test "the tables have no gaps, and the unfixed switches come first, in order" (seed: u64) {
-  prepared = stated(random_problem(seed)).prepare()
+  expect_numbered_in_order(stated(random_problem(seed)).prepare())
+}
+
+fn expect_numbered_in_order(prepared: Prepared) {
   expect has_no_gaps(prepared.tables())
 
   unfixed = unfixed_names(prepared)
@@ -137,4 +147,57 @@ test "the tables have no gaps, and the unfixed switches come first, in order" (s
   for switch, name in unfixed {
     expect prepared.name_of(switch) == name and not prepared.report([]).on.has(name)
   }
+}
+
+// The pins may repeat or contradict each other, and may cover every switch.
+type Pins = List<Pin> where it.size <= 6
+data Pin { switch: NamedSwitch, is_on: Bool }
+type NamedSwitch = Size where it < 4
+
+// Of the pins for one switch, the first holds, and any that contradict it have to be refused.
+fn pinned(plain: Plain, pins: [Pin]) -> Prepared {
+  var prepared = stated(plain).prepare()
+  for pin in pins {
+    name = names[pin.switch]
+    if binding(pins).has(pin) {
+      prepared = prepared.pin(name, pin.is_on)
+    } else {
+      expect prepared.pin(name, pin.is_on) fails :pinned_the_other_way(name)
+    }
+  }
+
+  prepared
+}
+
+fn binding(pins: [Pin]) -> List<Pin> {
+  numbers(0, 4).filter_map(switch => pins.first_where(pin => pin.switch == switch))
+}
+
+fn obeys(on: [Switch], pins: [Pin]) -> Bool {
+  binding(pins).all(pin => on.has(pin.switch) == pin.is_on)
+}
+
+test "every best answer has the best total that the pins allow" (seed: u64, pins: Pins) {
+  plain = random_problem(seed)
+  prepared = pinned(plain, pins)
+  expect_best_of(settings(4).filter(on => obeys(on, pins)), plain, prepared)
+}
+
+test "a report on any answer obeys the pins, and is true" (seed: u64, pins: Pins, picks: List<u8>) {
+  plain = random_problem(seed)
+  report = checked_report(plain, pinned(plain, pins), picks)
+  expect obeys(setting_of(report), pins)
+}
+
+test "the tables lack the pinned switches, and are numbered as ever" (seed: u64, pins: Pins) {
+  prepared = pinned(random_problem(seed), pins)
+  expect_numbered_in_order(prepared)
+  expect not pins.any(pin => unfixed_names(prepared).has(names[pin.switch]))
+}
+
+test "neither the order of the pins nor a repeat changes the tables" (seed: u64, pins: Pins) {
+  plain = random_problem(seed)
+  (a, b) = (pinned(plain, pins), pinned(plain, binding(pins)))
+  expect a.tables() == b.tables() and unfixed_names(a) == unfixed_names(b)
+  expect a.report([]) == b.report([])
 }
