@@ -41,7 +41,22 @@ demo/main.stet packs for a hike, with strict rules and a priced one. Build it wi
 - **A rule is strict unless it has a price.** Then it charges price × miss × miss. The *total* is the objective plus the charges, or minus them if you want the highest.
 - **`prepare` gives tables to minimize,** whichever way you want the objective. Their switches are numbered from 0 without gaps. Your unfixed ones come first, and `name_of` says which they are. If your optimizer uses floats, ask `tables().is_safe_for_floats()` first.
 - **`report` takes any answer,** as a list of the tables' switches that are on. It gives `on`, `objective`, `total`, `keeps_strict_rules` and `broken`, by your named switches alone. Look at `keeps_strict_rules`, since an optimizer's answer may be poor, and rules that can't be kept aren't an error.
+- **A strict rule that plainly can't be kept doesn't pull the answer toward it.** If its amount's bounds or units rule it out, by themselves or with your pins, it's left out of the tables, and every report lists it as broken. To come as close as you can, give it a price.
 - **What's refused** fails with a `ProblemError` that names the culprit, and changes nothing. Nothing is ever rounded. A strict rule is measured in its coarsest units, so round thousands cost nothing, but a priced rule stays in yours, and strict rules have to outweigh its charge. So if a problem is too large, look for a priced rule with large numbers, or a strict one whose weights have no large common factor.
+
+## Pinning a switch
+If plans change after you've prepared them, `pin` sets a switch on (`true`) or off (`false`) and takes it out of the tables, so that no optimizer can get it wrong.
+
+```stet
+  // The porch is already signed for. Give `signed.tables()` to the optimizer instead.
+  signed = prepared.pin("porch", true)
+  Console.print("{signed.report([]).on}")  // ["porch"]
+  no_roof = signed.pin("roof", false)
+```
+
+- **You get a new prepared problem,** and the old one doesn't change. The switches are numbered afresh, and more of them may drop out, so ask its own `name_of` and `report` about its answers.
+- **A pin binds as a strict rule does,** but is never listed as broken. The objective, the total and each miss still count the pinned switch. Pins that make the strict rules impossible aren't an error.
+- **A pin is refused** if the prepared problem lacks the switch, or you've pinned it the other way. Near the 64-bit limit, the new tables can also be too large, though the old ones fit.
 
 ## Working with scores
 A problem is made from calls that you can also make yourself. Build a score from weights, conditions and penalties, fix the switches whose best setting is evident, and reduce the rest to pairs.
@@ -78,7 +93,7 @@ fn main() {
 
 | Module | What it has |
 |-|-|
-| `scores/problems` | `Problem`, with `add_switch`, `minimize`, `maximize`, `add_rule` and `prepare`, whose result has `tables`, `name_of` and `report`. |
+| `scores/problems` | `Problem`, with `add_switch`, `minimize`, `maximize`, `add_rule` and `prepare`, whose result has `tables`, `name_of`, `report` and `pin`. |
 | `scores` | `Score.of`, `zero`, `constant` and `weighted` make a score. `add`, `plus`, `minus`, `negated`, `scaled`, `times`, `substitute` and `given` work out another. `value`, `flip_effect`, `flip_effects`, `bounds`, `terms`, `switches`, `degree` and `==` read one. |
 | `scores/conditions` | `is_on`, `is_off`, `all_on`, `constant`, `opposite`, `both`, `either`, `differ`, `agree`, `implies`, `all_of` and `any_of`. A condition's `worth(weight)` is a score. |
 | `scores/penalties` | `exactly_one`, `at_most_one`, `exactly`, `equal_to`, `at_most`, `at_least` and `unless`. `count` makes an amount for them, and `strict_weight` says how heavy they have to be. |
@@ -87,7 +102,7 @@ fn main() {
 
 Some conditions have no short polynomial. `any_of` n switches has 2^n - 1 terms, and `all_of` n `is_off`s has 2^n, so past about 20 they will use up your memory. To require one of many, use the rule `:at_least(count(switches), 1)` or the penalty `at_least`, which stay in pairs.
 
-On a million random terms, bench/main.stet took 0.3 s to add them up, 1.5 s to fix switches and 5 s to reduce them, in 700 MB. Fixing one term of a million switches took 1.3 s. Reducing takes time as the square of a term's length, which is about 4 s for 100,000 switches. A problem with 100,000 switches and 200,000 short rules took 4.4 s to prepare, and 30 ms to report on.
+On a million random terms, bench/main.stet took 0.3 s to add them up, 1.5 s to fix switches and 5 s to reduce them, in 700 MB. Fixing one term of a million switches took 1.3 s. Reducing takes time as the square of a term's length, which is about 4 s for 100,000 switches. A problem with 100,000 switches and 200,000 short rules took 4.4 s to prepare, about as long for each pin, and 30 ms to report on.
 
 ## What's proved
 ### A named problem

@@ -99,6 +99,7 @@ fn run(size: Size) {
   problem = many_rules(size / 10)
   timed("switches in a prepared problem", () => problem.prepare().tables().switch_count)
   prepared = problem.prepare()
+  timed("switches left after a pin", () => prepared.pin("switch 1", true).tables().switch_count)
   timed("broken rules in a report", () => {
     prepared.report(numbers(prepared.tables().switch_count)).broken.size
   })
