@@ -159,6 +159,7 @@ pub fn at_most(amount: Score, limit: Int, edit switch_count: Size) -> Score
     switch_count >= old switch_count and stays_below(result, switch_count)
   }
 
+  claim if succeeds { adds_only_slack(result, amount, old switch_count) }
   claim if fails { switch_count == old switch_count }
 
   claim if has_room(amount, limit, old switch_count) { succeeds }
@@ -199,6 +200,16 @@ pub fn at_most(amount: Score, limit: Int, edit switch_count: Size) -> Score
     prove slack.slack_at(steps, a) == slack.slack_at(steps, b)
   }
 
+  prove every switch: Switch {
+    every on: SpecSet<Switch> {
+      if switch < switch_count and amount.ignores(switch) {
+        penalty.at(on) == penalty.at(on.without(switch))
+      }
+    }
+  } by {
+    prove slack.slack_at(steps, on) == slack.slack_at(steps, on.without(switch))
+  }
+
   switch_count = new_count
   penalty
 }
@@ -228,6 +239,7 @@ pub fn at_least(amount: Score, limit: Int, edit switch_count: Size) -> Score
     switch_count >= old switch_count and stays_below(result, switch_count)
   }
 
+  claim if succeeds { adds_only_slack(result, amount, old switch_count) }
   claim if fails { switch_count == old switch_count }
 
   claim if has_room(amount, limit, old switch_count) { succeeds }
@@ -288,6 +300,13 @@ pub spec fn square(number: Int) -> Int { number * number }
 // The penalty doesn't depend on the switches that are numbered later, such as another's slack.
 pub spec fn stays_below(penalty: Score, switch_count: Int) -> Bool {
   depends_only_below(penalty.polynomial, switch_count)
+}
+
+// Apart from its slack, the penalty has no switch that the amount lacks.
+pub spec fn adds_only_slack(penalty: Score, amount: Score, first_slack: Int) -> Bool {
+  every switch: Switch {
+    if switch < first_slack and amount.ignores(switch) { penalty.ignores(switch) }
+  }
 }
 
 // A limit is accepted if the amount's switches are counted, there are numbers left for the slack,

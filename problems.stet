@@ -10,7 +10,7 @@ import ./penalties { stays_below }
 import ./scores { Score, Switch }
 import ./src/numbering { counted_by_values }
 import ./src/packing { Packed }
-import ./src/preparing { solves }
+import ./src/preparing { is_idle, solves }
 import ./src/reports { can_report, names_decide, report_on }
 import ./src/rules { Price, Rule, all_allow, are_counted, charges_at }
 
@@ -40,6 +40,7 @@ pub type Prepared {
   internal readonly pins: Map<Switch, Bool> = Map(),
   internal readonly packed: Packed,
 }
+  claim @packed.obeys(@pins) and every switch, _ in @pins { switch < @problem.names.size }
 
 // Why a call was refused. It then changed nothing.
 pub type ProblemError =
@@ -177,7 +178,7 @@ fn Problem.unknown_switch(self, score: Score) -> Switch? {
 // can't be kept aren't an error, so look at `keeps_strict_rules` in an answer's report.
 pub fn Problem.prepare(self) -> Prepared fails ProblemError {
   claim if succeeds {
-    identical(result.problem, self) and solves(result.packed, self)
+    identical(result.problem, self) and result.pins.is_empty() and solves(result.packed, self)
   }
 
   Prepared { problem: self, packed: preparing.prepare(self) }
@@ -187,6 +188,27 @@ pub fn Problem.prepare(self) -> Prepared fails ProblemError {
 // isn't in the tables. Those are numbered afresh, and take about as long as `prepare` to work out.
 // Pins that make the strict rules impossible aren't an error.
 pub fn Prepared.pin(self, name: Str, is_on: Bool) -> Prepared fails ProblemError {
+  claim if @problem.names.position(name) is some(switch) {
+    if @pins.get(switch) is some(earlier) {
+      if earlier == is_on {
+        succeeds and identical(result, self)
+      } else {
+        fails :pinned_the_other_way(name)
+      }
+    } else {
+      succeeds or fails :too_large | :rule_too_large(_)
+    }
+  } else {
+    fails :no_such_switch(name)
+  }
+
+  // It's the same problem, with this pin and all the earlier ones.
+  claim if succeeds {
+    identical(result.problem, @problem) and every switch, each in @problem.names.keys() {
+      result.pins.get(switch) == if each == name { is_on } else { @pins.get(switch) }
+    }
+  }
+
   switch = @problem.names.position(name) else fail :no_such_switch(name)
   if @pins.get(switch) is some(earlier) {
     if earlier != is_on { fail :pinned_the_other_way(name) }
@@ -203,6 +225,9 @@ pub fn Prepared.pin(self, name: Str, is_on: Bool) -> Prepared fails ProblemError
 
 // Returns the problem with the pins put into its objective and its rules.
 fn Problem.given(self, pins: Map<Switch, Bool>) -> Problem {
+  claim identical(result.names, @names)
+  claim every switch, _ in pins { switch >= @names.size or is_idle(switch, result) }
+
   rules = @rules.map(rule => Rule { ..rule, demand: rule.demand.given(pins) })
   Problem { ..self, objective: @objective.given(pins), rules }
 }
@@ -213,6 +238,8 @@ pub fn Prepared.tables(self) -> read Tables { @packed.tables }
 
 // Returns the name that one of the tables' switches stands for, or none if it isn't one of yours.
 pub fn Prepared.name_of(self, switch: Int) -> Text? {
+  claim every pinned, name in @problem.names.keys() { not @pins.has(pinned) or result != name }
+
   own = try @packed.unfixed.get(switch)
   if own < @problem.names.size { @problem.names.key_at(own) } else { none }
 }
@@ -233,6 +260,13 @@ pub fn Prepared.report(self, answer: [Int]) -> Report fails ProblemError {
       and every switch, name in @problem.names.keys() {
         result.on.has(name) == @packed.turns_on(answer, switch)
       }
+  }
+
+  // However poor the answer, they include each switch that's pinned on, and none that's pinned off.
+  claim if succeeds {
+    every switch, name in @problem.names.keys() {
+      if @pins.get(switch) is some(is_on) { result.on.has(name) == is_on }
+    }
   }
 
   claim if every number in answer { 0 <= number < @packed.tables.switch_count } {

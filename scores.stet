@@ -9,8 +9,8 @@ must terminate
 import ./conditions { Condition }
 import ./src/flips { flipped }
 import ./src/groups { group_of, is_group }
-import ./src/numbering
-import ./src/polynomial { Polynomial, constant_and_spread, share, size_of, spread_of }
+import ./src/numbering { agree_below, depends_only_below }
+import ./src/polynomial { Polynomial, constant_and_spread, same_value, share, size_of, spread_of }
 import ./src/substitution { overridden, with_switch }
 import ./src/uniqueness
 
@@ -66,6 +66,11 @@ pub spec fn Score.spread(self) -> Int { spread_of(@polynomial.weights.entry_list
 // For claims: the magnitude that the score has once the target is taken off its constant.
 pub spec fn Score.distance_to(self, target: Int) -> Int {
   @spread() + size_of(@at(SpecSet()) - target)
+}
+
+// For claims: the switch never makes a difference to the score.
+pub spec fn Score.ignores(self, switch: Switch) -> Bool {
+  every on: SpecSet<Switch> { @at(on) == @at(on.without(switch)) }
 }
 
 // For claims: no score has this value for every setting, so a call is right to refuse it.
@@ -296,7 +301,32 @@ pub fn Score.given(self, fixed: Map<Switch, Bool>) -> Score {
   claim every on: SpecSet<Switch> { result.at(on) == @at(overridden(on, fixed)) }
   claim result.magnitude() <= @magnitude()
 
-  Score { polynomial: substitution.given(@polynomial, fixed) }
+  // The fixed switches are gone, and no later ones have come in.
+  claim every switch, _ in fixed { result.ignores(switch) }
+  claim every count: Size {
+    if depends_only_below(@polynomial, count) { depends_only_below(result.polynomial, count) }
+  }
+
+  rest = substitution.given(@polynomial, fixed)
+  prove every switch, _ in fixed {
+    every on: SpecSet<Switch> { rest.at(on) == rest.at(on.without(switch)) }
+  } by {
+    same_value(@polynomial, overridden(on, fixed), overridden(on.without(switch), fixed))
+  }
+
+  prove every count: Size {
+    every a: SpecSet<Switch> {
+      every b: SpecSet<Switch> {
+        if depends_only_below(@polynomial, count) and agree_below(count, a, b) {
+          rest.at(a) == rest.at(b)
+        }
+      }
+    }
+  } by {
+    prove agree_below(count, overridden(a, fixed), overridden(b, fixed))
+  }
+
+  Score { polynomial: rest }
 }
 
 // Returns the score when the listed switches are on and all the others are off.

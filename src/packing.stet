@@ -6,6 +6,7 @@ import ../scores { NumberingError, Score, Switch, Term, TooLarge }
 import ./groups { is_all_on, is_group }
 import ./polynomial { same_value, share }
 import ./substitution { overridden, with_switch }
+import ./uniqueness { switches_in_terms_matter }
 
 // The tables' first switches stand for `unfixed`, in order, and the others are helpers.
 pub data Packed { tables: Tables, unfixed: List<Switch>, fixed_on: List<Switch> }
@@ -13,6 +14,11 @@ pub data Packed { tables: Tables, unfixed: List<Switch>, fixed_on: List<Switch> 
 pub fn pack(score: Score) -> Packed fails TooLarge | NumberingError {
   claim if succeeds { result.never_flatters(score) and result.loses_nothing(score) }
   claim if succeeds { is_group(result.unfixed) }
+  claim if succeeds {
+    every switch: Switch {
+      if score.ignores(switch) { result.leaves_out(switch) }
+    }
+  }
 
   fixing = fix_evident(score)
   unfixed = fixing.rest.switches()
@@ -33,6 +39,12 @@ pub fn pack(score: Score) -> Packed fails TooLarge | NumberingError {
     prove correspond(packed.unfixed, on, SpecSet.of(answer))
     prove every switch: Switch { on.has(switch) == overridden(on, fixing.fixed).has(switch) }
     same_value(score.polynomial, on, overridden(on, fixing.fixed))
+  }
+
+  prove every switch: Switch {
+    if score.ignores(switch) { packed.leaves_out(switch) }
+  } by {
+    switches_in_terms_matter(score.polynomial, switch)
   }
 
   // A setting's own answer has its unfixed switches, with the helpers set right.
@@ -59,6 +71,16 @@ pub spec fn Packed.loses_nothing(self, score: Score) -> Bool {
   }
 }
 
+// The switch isn't in the tables, and no answer turns it on.
+pub spec fn Packed.leaves_out(self, switch: Switch) -> Bool {
+  not @unfixed.has(switch) and not @fixed_on.has(switch)
+}
+
+// No pinned switch is in the tables, and each is set as it was pinned.
+pub spec fn Packed.obeys(self, pins: Map<Switch, Bool>) -> Bool {
+  every switch, is_on in pins { not @unfixed.has(switch) and @fixed_on.has(switch) == is_on }
+}
+
 // The switch is fixed on, or the answer has the number that stands for it.
 pub spec fn Packed.turns_on(self, answer: [Int], switch: Switch) -> Bool {
   @fixed_on.has(switch) or any number in answer { @unfixed.get(number) == switch }
@@ -80,9 +102,15 @@ pub fn Packed.unpack(self, answer: [Int]) -> Set<Switch> {
   on
 }
 
-// Has every answer turn on the switches that are pinned on. The score mustn't have had any that are
-// pinned, so those that are pinned off are off already.
+// Has every answer turn on the switches that are pinned on. Those pinned off are off already.
 pub fn Packed.with_pins(take self, pins: Map<Switch, Bool>) -> Packed {
+  proved require every switch, _ in pins { @leaves_out(switch) }
+  claim result.obeys(pins)
+  claim identical(result, Packed { ..old self, fixed_on: result.fixed_on })
+  claim every switch: Switch {
+    result.fixed_on.has(switch) == (pins.get(switch) else (old self).fixed_on.has(switch))
+  }
+
   @fixed_on.append(pins.keys().filter(switch => pins[switch]))
   self
 }

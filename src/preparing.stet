@@ -9,7 +9,7 @@ import ./packing { Packed, pack }
 import ./rules { Rule, all_allow, charges_at }
 
 pub fn prepare(problem: Problem) -> Packed fails ProblemError {
-  claim if succeeds { solves(result, problem) }
+  claim if succeeds { solves(result, problem) and leaves_out_idle(result, problem) }
 
   pack_whole(problem) catch _ {
     name = culprit(problem) else fail :too_large
@@ -35,8 +35,27 @@ pub spec fn solves(packed: Packed, problem: Problem) -> Bool {
   }
 }
 
+pub spec fn leaves_out_idle(packed: Packed, problem: Problem) -> Bool {
+  every switch: Switch {
+    if is_idle(switch, problem) { packed.leaves_out(switch) }
+  }
+}
+
+// The problem has the switch, but neither its objective nor any rule depends on it.
+pub spec fn is_idle(switch: Switch, problem: Problem) -> Bool {
+  switch < problem.names.size
+    and problem.objective.ignores(switch)
+    and every rule in problem.rules { rule.demand.amount().ignores(switch) }
+}
+
+spec fn ignores_idle(score: Score, problem: Problem) -> Bool {
+  every switch: Switch {
+    if is_idle(switch, problem) { score.ignores(switch) }
+  }
+}
+
 fn pack_whole(problem: Problem) -> Packed fails TooLarge | NumberingError {
-  claim if succeeds { solves(result, problem) }
+  claim if succeeds { solves(result, problem) and leaves_out_idle(result, problem) }
 
   score = whole_score(problem)
   packed = pack(score)
@@ -52,7 +71,7 @@ fn pack_whole(problem: Problem) -> Packed fails TooLarge | NumberingError {
 }
 
 fn whole_score(problem: Problem) -> Score fails TooLarge | NumberingError {
-  claim if succeeds { models(result, problem) }
+  claim if succeeds { models(result, problem) and ignores_idle(result, problem) }
 
   spec own_count = problem.names.size
   var total = to_minimize(problem), strict = Score.zero(), switch_count: Size = problem.names.size
@@ -60,6 +79,7 @@ fn whole_score(problem: Problem) -> Score fails TooLarge | NumberingError {
   for at, rule in problem.rules {
     invariant switch_count >= own_count
     invariant stays_below(total, switch_count) and stays_below(strict, switch_count)
+    invariant ignores_idle(total, problem) and ignores_idle(strict, problem)
     invariant every on: SpecSet<Switch> {
       total.at(on) >= objective.at(on) + charges_at(problem.rules[..at], on) and strict.at(on) >= 0
     }

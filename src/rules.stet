@@ -1,10 +1,12 @@
 // The rules of a named problem: how far a setting is from keeping one, and its penalty.
 
 import ../conditions { Condition }
-import ../penalties { at_least, at_most, costs_at_best, equal_to, square, stays_below, unless }
+import ../penalties { adds_only_slack, at_least, at_most, costs_at_best, equal_to, square }
+import ../penalties { stays_below, unless }
 import ../scores { NumberingError, Score, Switch, TooLarge }
 import ./numbering { agree_below }
 import ./polynomial { size_of }
+import ./substitution { overridden }
 import ./units { in_coarsest_units }
 
 // What a rule asks for. An amount is any score, and it's compared with a number.
@@ -88,6 +90,12 @@ pub fn Demand.miss(self, on: Set<Switch>) -> i128 {
 
 // Returns the demand on the other switches, once these are pinned as on (true) or off (false).
 pub fn Demand.given(self, pins: Map<Switch, Bool>) -> Demand {
+  claim every on: SpecSet<Switch> { result.miss_at(on) == @miss_at(overridden(on, pins)) }
+  claim every switch, _ in pins { result.amount().ignores(switch) }
+  claim every count: Size {
+    if @is_counted(count) { result.is_counted(count) }
+  }
+
   match self {
     :holds(condition) => :holds(condition.given(pins))
     :at_most(amount, limit) => :at_most(amount.given(pins), limit)
@@ -105,6 +113,7 @@ pub fn Rule.penalty(self, edit switch_count: Size) -> Score fails TooLarge | Num
   }
 
   claim if succeeds { @is_enforced_by(result, old switch_count) }
+  claim if succeeds { adds_only_slack(result, @demand.amount(), old switch_count) }
 
   if @price is some(price) { return @demand.penalty(edit switch_count).scaled(price) }
 
@@ -135,6 +144,8 @@ fn Demand.penalty(self, edit switch_count: Size) -> Score fails TooLarge | Numbe
     }
   }
 
+  claim if succeeds { adds_only_slack(result, @amount(), old switch_count) }
+
   match self {
     :holds(condition) => unless(condition)
     :at_most(amount, limit) => at_most(amount, limit, edit switch_count)
@@ -153,6 +164,12 @@ fn Demand.coarsened(self) -> Demand? {
   claim if result is some(coarse) {
     every count: Size {
       if @is_counted(count) { coarse.is_counted(count) }
+    }
+  }
+
+  claim if result is some(coarse) {
+    every switch: Switch {
+      if @amount().ignores(switch) { coarse.amount().ignores(switch) }
     }
   }
 
