@@ -11,6 +11,7 @@ import ./scores { Score, Switch }
 import ./src/numbering { counted_by_values }
 import ./src/packing { Packed }
 import ./src/preparing { is_idle, solves }
+import ./src/pinning { is_given, pins_carry_over, solves_with_pins }
 import ./src/reports { can_report, names_decide, report_on }
 import ./src/rules { Price, Rule, all_allow, are_counted, charges_at }
 
@@ -41,6 +42,7 @@ pub type Prepared {
   internal readonly packed: Packed,
 }
   claim @packed.obeys(@pins) and every switch, _ in @pins { switch < @problem.names.size }
+  claim solves_with_pins(@packed, @problem, @pins)
 
 // Why a call was refused. It then changed nothing.
 pub type ProblemError =
@@ -219,13 +221,17 @@ pub fn Prepared.pin(self, name: Str, is_on: Bool) -> Prepared fails ProblemError
   pins[switch] = is_on
 
   // Start from the problem and not from its tables, since a switch that was evident may not be now.
-  packed = preparing.prepare(@problem.given(pins))
-  Prepared { problem: @problem, pins, packed: packed.with_pins(pins) }
+  rest = @problem.given(pins)
+  packed = preparing.prepare(rest)
+  spec plain = packed
+  pinned = packed.with_pins(pins)
+  proof pins_carry_over(pinned, @problem, pins, plain, rest)
+  Prepared { problem: @problem, pins, packed: pinned }
 }
 
 // Returns the problem with the pins put into its objective and its rules.
 fn Problem.given(self, pins: Map<Switch, Bool>) -> Problem {
-  claim identical(result.names, @names)
+  claim identical(result.names, @names) and is_given(result, self, pins)
   claim every switch, _ in pins { switch >= @names.size or is_idle(switch, result) }
 
   rules = @rules.map(rule => Rule { ..rule, demand: rule.demand.given(pins) })

@@ -7,11 +7,11 @@ must terminate
 import ./fixing { fix_evident }
 import ./pairs { Tables, completed, is_best, reduce }
 import ./penalties { at_least, at_most, can_be_free, stays_below, strict_weight }
-import ./problems { Problem, ProblemError, Report }
+import ./problems { Prepared, Problem, ProblemError, Report }
 import ./scores { NumberingError, Score, Switch, TooLarge }
 import ./src/numbering { agree_below }
 import ./src/polynomial { same_value }
-import ./src/substitution { overridden }
+import ./src/substitution { overridden, respects }
 
 pub data Limit { amount: Score, limit: Int, is_upper: Bool }
 
@@ -182,6 +182,30 @@ pub fn solve_problem(problem: Problem, answer: [Switch]) -> Reported fails Probl
   }
 
   prepared = problem.prepare()
+  report = prepared.report(answer)
+
+  spec chosen = SpecSet.of(prepared.packed.unpack(answer).keys())
+  prove prepared.packed.stands_for(answer, chosen) and problem.is_named(chosen, report.on)
+  prove report.is_true_of(problem, chosen)
+  Reported { tables: prepared.tables(), report }
+}
+
+// The same goes for a prepared problem with any pins, among the settings that keep those too.
+pub fn solve_pinned(prepared: Prepared, answer: [Switch]) -> Reported fails ProblemError {
+  spec problem = prepared.problem
+  claim if succeeds and is_best(result.tables, answer) {
+    every on: SpecSet<Switch> {
+      if problem.allows(on) and respects(on, prepared.pins) {
+        result.report.keeps_strict_rules
+          and if problem.wants_highest {
+            problem.total_at(on) <= result.report.total == -result.tables.at(SpecSet.of(answer))
+          } else {
+            problem.total_at(on) >= result.report.total == result.tables.at(SpecSet.of(answer))
+          }
+      }
+    }
+  }
+
   report = prepared.report(answer)
 
   spec chosen = SpecSet.of(prepared.packed.unpack(answer).keys())

@@ -48,7 +48,8 @@ fn solve(weight: Int) -> Text {
   problem.add_rule("priced", :holds(is_off(0)), price: weight)
   prepared = problem.prepare()
   name = prepared.name_of(weight) else ""
-  "{prepared.tables().is_safe_for_floats()} {name} {prepared.report([weight])}"
+  pinned = prepared.pin(name, weight > 0)
+  "{prepared.tables().is_safe_for_floats()} {name} {prepared.report([weight])} {pinned.report([])}"
 }
 
 fn main() { Console.print(describe(Env.args().size) + solve(Env.args().size)) }

@@ -10,7 +10,7 @@ import ./effect_ranges { EffectRanges, has_nothing_evident, is_undecided }
 import ./effect_ranges { values_decide_what_is_evident }
 import ./groups { Switch, is_group }
 import ./polynomial { Polynomial, same_value, share, size_of }
-import ./substitution { overridden, with_switch }
+import ./substitution { overridden, respects, with_switch }
 import ./uniqueness { values_decide_terms }
 
 // A term is rewritten as soon as one in this many of its switches is fixed.
@@ -308,11 +308,6 @@ fn Worklist.next(edit self) -> Switch? {
 spec fn Fixer.at(self, on: SpecSet<Switch>) -> Int { @ranges.polynomial.at(on) }
 
 spec fn Fixer.magnitude(self) -> Int { @ranges.polynomial.magnitude }
-
-// The setting has the fixed switches as they were fixed.
-spec fn respects(on: SpecSet<Switch>, fixed: Map<Switch, Bool>) -> Bool {
-  every switch: Switch { (fixed.get(switch) else on.has(switch)) == on.has(switch) }
-}
 
 spec fn Fixer.knows_what_lags(self) -> Bool {
   every at, group in @groups {

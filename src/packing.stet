@@ -105,14 +105,19 @@ pub fn Packed.unpack(self, answer: [Int]) -> Set<Switch> {
 // Has every answer turn on the switches that are pinned on. Those pinned off are off already.
 pub fn Packed.with_pins(take self, pins: Map<Switch, Bool>) -> Packed {
   proved require every switch, _ in pins { @leaves_out(switch) }
-  claim result.obeys(pins)
-  claim identical(result, Packed { ..old self, fixed_on: result.fixed_on })
-  claim every switch: Switch {
-    result.fixed_on.has(switch) == (pins.get(switch) else (old self).fixed_on.has(switch))
-  }
+  claim result.obeys(pins) and result.is_pinned_form_of(old self, pins)
 
   @fixed_on.append(pins.keys().filter(switch => pins[switch]))
   self
+}
+
+// The only difference is in the pinned switches, which the plain form leaves out.
+pub spec fn Packed.is_pinned_form_of(self, plain: Packed, pins: Map<Switch, Bool>) -> Bool {
+  identical(self, Packed { ..plain, fixed_on: @fixed_on })
+    and (every switch, _ in pins { plain.leaves_out(switch) })
+    and every switch: Switch {
+      @fixed_on.has(switch) == (pins.get(switch) else plain.fixed_on.has(switch))
+    }
 }
 
 // Gives each switch the number of its position in the list.

@@ -12,6 +12,11 @@ pub spec fn overridden(on: SpecSet<Switch>, fixed: Map<Switch, Bool>) -> SpecSet
   on.union(SpecSet.of(fixed.keys())).filter(switch => fixed.get(switch) else true)
 }
 
+// The setting has the fixed switches as they were fixed.
+pub spec fn respects(on: SpecSet<Switch>, fixed: Map<Switch, Bool>) -> Bool {
+  every switch: Switch { (fixed.get(switch) else on.has(switch)) == on.has(switch) }
+}
+
 pub spec fn with_switch(on: SpecSet<Switch>, switch: Switch, is_on: Bool) -> SpecSet<Switch> {
   if is_on { on.with_key(switch) } else { on.without(switch) }
 }
