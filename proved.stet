@@ -156,8 +156,9 @@ pub fn solve_within(
     prove can_be_free(penalty, on, own_count)
   }
 
-  // Breaking a rule costs the strict weight, which is more than the objective could gain.
   spec is_allowed = are_kept(limits, chosen) and others.at(chosen) == 0
+
+  // Breaking a rule costs the strict weight, which is more than the objective could gain.
   prove score.at(chosen) >= objective.at(chosen) + if is_allowed { 0 } else { weight }
   solved
 }

@@ -66,7 +66,6 @@ pub proof fn pins_carry_over(
     prove packed.stands_for(answer, unpinned)
     costs_alike(problem, chosen, overridden(unpinned, pins))
     costs_alike(problem, on, overridden(on, pins))
-    prove rest.allows(on)
   }
 }
 

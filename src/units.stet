@@ -65,6 +65,7 @@ proof fn divides_in_turn(a: Int, b: Int, c: Int) {
   require a > 0, b > 0, b % a == 0, c % b == 0
   claim c % a == 0
 
+  // This is how many times a goes into c.
   prove c == a * ((b / a) * (c / b))
 }
 
