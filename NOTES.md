@@ -41,4 +41,4 @@
 - A report is refused, with the rule's name, if a miss is more than 2^63 - 1.
 - A switch that was fixed as evident, or that nothing depends on, can be pinned either way. A pin can also bring back into the tables a switch that had been fixed.
 - The order of my pins makes no difference to the tables.
-- A pin is refused if the new tables would be too large, as when it brings back long terms with weights near the limit. The culprit is named as it is when a problem is prepared.
+- A pin is refused if the new tables would be too large, as when it brings back long terms with weights near the limit, or the old tables only just fit because some penalties canceled each other. The culprit is named as it is when a problem is prepared.

@@ -112,6 +112,13 @@ On a million random terms, bench/main.stet took 0.3 s to add them up, 1.5 s to f
 - Whenever a problem is prepared and some setting keeps its strict rules, the report on any best answer says that they're kept, and no setting that keeps them has a better total. The answer's value in the tables is that total, negated if you want the highest. That a problem is prepared when it should be is only tested.
 - Tables are called safe for floats exactly when the sizes of their weights and constant add up to at most 2^53.
 
+### Pins
+These hold after any number of pins, and so does what's said above of any answer and its report.
+- For any answer, the report lists every switch that's pinned on, and none that's pinned off. No switch in the tables stands for a pinned one.
+- A pin's result has the same problem, with that pin and all the earlier ones. Pinning a switch the same way again gives an identical prepared problem. `pin` only reads the one that it starts from, which the compiler enforces.
+- A pin is refused, with the name, if the prepared problem lacks the switch or it's pinned the other way. Any other refusal says that something is too large. That a new pin is accepted when it should be is only tested.
+- If some setting keeps the pins and the strict rules, the report on any best answer says that the rules are kept, and no such setting has a better total. The answer's value in the tables is that total, negated if you want the highest.
+
 ### The answers
 These hold for all scores and settings, whenever the call succeeds.
 - Adding, subtracting, scaling, multiplying and substituting give exactly the values that they should. An `add` that fails changes nothing.
@@ -146,8 +153,9 @@ To have the same proved of your own code, write `must terminate` in its file and
 ## What's only tested
 The tests mostly compare with a plain model that tries every setting of a few switches, with weights of every size. They cover:
 - that a problem is prepared unless it's too large, even if its rules can't be kept, and which culprit a refusal names;
-- that a strict rule gives the same tables in any units;
-- that a problem's tables have no gaps, that your unfixed switches come first, what `name_of` says, and that a switch which nothing depends on is off;
+- that a pin is accepted unless the new tables are too large, even if it makes the strict rules impossible, and that the order of pins makes no difference;
+- that a strict rule gives the same tables in any units, and doesn't pull the answer if it plainly can't be kept;
+- that a problem's tables have no gaps, with or without pins, that your unfixed switches come first, what `name_of` says, and that a switch which nothing depends on is off unless it's pinned on;
 - that `reduce` is refused only if its answer doesn't fit, and that a limit isn't refused for the size of a constant that's near it;
 - how many slack switches a limit takes;
 - the whole path with rules that can't all be kept;

@@ -135,6 +135,13 @@ test "a rule that can't be kept is prepared, and reported as broken" {
   }
 }
 
+test "a strict rule that plainly can't be kept doesn't pull the answer toward it" {
+  var problem = evident()
+  problem.add_rule("out of reach", :at_least(weighing([100]), 101))
+  expect problem.prepare().tables() == evident().prepare().tables()
+  expect problem.prepare().report([]).broken == [Broken { rule: "out of reach", miss: 101 }]
+}
+
 test "an objective at the limit is prepared, if no rule has to outweigh it" {
   var problem = problem_with(["a"])
   problem.maximize(weighing([Int.max_value()]))
