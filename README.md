@@ -106,44 +106,54 @@ On a million random terms, bench/main.stet took 0.3 s to add them up, 1.5 s to f
 
 ## What's proved
 ### A named problem
+A *best answer* is one with the lowest value in the tables. All of this holds with any number of pins, or none.
 - A switch, an objective or a rule is refused just when its name is empty or taken, its price is below 1, or it uses a switch that hasn't been added. The problem is then unchanged. Otherwise it's stored as you gave it, and nothing else changes.
 - For any answer, the report's objective, total, `keeps_strict_rules`, and broken rules with their misses are exactly true of the names that it lists. The names and the broken rules are in the order that you added them.
 - An answer is refused if it has a number that the tables lack. Otherwise it's refused only if a miss or the total doesn't fit in an Int.
-- Whenever a problem is prepared and some setting keeps its strict rules, the report on any best answer says that they're kept, and no setting that keeps them has a better total. The answer's value in the tables is that total, negated if you want the highest. That a problem is prepared when it should be is only tested.
+- If some setting keeps all the strict rules and pins, then so does every best answer, and no such setting has a better total. The answer's value in the tables is its total, negated if you want the highest.
 - Tables are called safe for floats exactly when the sizes of their weights and constant add up to at most 2^53.
 
 ### Pins
-These hold after any number of pins, and so does what's said above of any answer and its report.
 - For any answer, the report lists every switch that's pinned on, and none that's pinned off. No switch in the tables stands for a pinned one.
-- A pin's result has the same problem, with that pin and all the earlier ones. Pinning a switch the same way again gives an identical prepared problem. `pin` only reads the one that it starts from, which the compiler enforces.
-- A pin is refused, with the name, if the prepared problem lacks the switch or it's pinned the other way. Any other refusal says that something is too large. That a new pin is accepted when it should be is only tested.
-- If some setting keeps the pins and the strict rules, the report on any best answer says that the rules are kept, and no such setting has a better total. The answer's value in the tables is that total, negated if you want the highest.
+- A pin keeps your switches, objective, rules and earlier pins. Pinning a switch the same way again gives an identical prepared problem.
+- A pin never alters the prepared problem that it starts from. The compiler enforces that.
+- A pin is refused, with the name, if the prepared problem lacks the switch or it's pinned the other way. Any other refusal says that something is too large.
 
-### The answers
+### What those proofs leave out
+- If the strict rules and pins can't all be kept, nothing is proved of which answer is best. It may even break a strict rule that could have been kept, to come closer on another. Its report is still true.
+- It's only tested that `prepare` and `pin` succeed unless something is too large. A pin can be too large even though the problem prepared.
+- It's only tested that the tables' switches are numbered without gaps, and that `name_of` agrees with the report.
+
+### Working with scores yourself
 These hold for all scores and settings, whenever the call succeeds.
 - Adding, subtracting, scaling, multiplying and substituting give exactly the values that they should. An `add` that fails changes nothing.
 - Two scores are `==` exactly when they agree on every setting, and then `terms()` lists identical terms, which add up to the score. `switches()` lists just the switches that can change its value.
 - A condition is 1 when its logic says that it holds, and otherwise 0.
-- A penalty is 0 when its rule is kept, and at least 1 when it's broken. For a count or a target it's exactly the square of the distance, and for `at_most_one` the number of pairs that are on. For a limit, the best setting of the slack switches makes a kept rule 0, and a broken one the square of the distance. `strict_weight` is more than the gap between any two values of the score.
+- A penalty is 0 when its rule is kept, and at least 1 when it's broken. For a count, a target or a limit it's exactly the square of the distance, and for `at_most_one` the number of pairs that are on. A limit's penalty needs its slack switches at their best, and can be more if they aren't.
+- `strict_weight` is more than the gap between any two values of the score.
 - The effect of a flip is the score after it minus the score before it. `flip_effects` has an entry for each of the score's switches, in order, and no others.
-- No setting gets worse when the fixed switches are put as `fix_evident` fixed them, so an optimum is kept. The rest has the values that the score has with those switches fixed, and no switch in it is evident. Each of the score's switches is either fixed or in the rest, and no other switch is.
+- Setting switches the way that `fix_evident` fixed them never raises the score, so its lowest value is kept. `rest` is the score with those switches set, and each of the score's switches is either in `fixed` or in `rest`, with no others. No switch is left in `rest` whose own terms show, by their signs and sizes, that one setting is never worse.
 - After reduction, no term has more than two switches. For each setting of your switches, the helpers that `with_helpers` picks give exactly the original score, and any other setting of the helpers gives more.
-- The tables have the same values as the reduced score. Their switches are all below their `switch_count`, and their entries are in order, with no repeats.
-- **The whole path,** in proved.stet. Take an objective, any number of upper and lower limits, and a sum of other penalties that's never negative, all on your own switches. Add the penalties at the strict weight, fix and reduce. If any setting keeps all the limits and makes that sum 0, then a best answer for the tables reads back as the best such setting.
+- A reduction's tables have the same values as the reduced score. Their switches are all below their `switch_count`, and their entries are in order, with no repeats.
+- **The whole path,** in proved.stet. Take an objective, any number of upper and lower limits, and a sum of other penalties that's never negative, all on your own switches. Add the penalties at the strict weight, fix and reduce. If any setting keeps all the limits and makes that sum 0, then a best answer for the tables reads back as one of those, with the lowest objective.
 
 ### When a call has to succeed
-A score's *magnitude* is the sum of the sizes of its weights, and its *spread* is the same without the constant. A number *fits* if it's at most 2^63 - 1. For a limit and for `reduce`, the score also has to be on switches below the count that you give, or the call is refused, and there have to be numbers left below 2^56 for the most switches that it could add: 63 for a limit, and for `reduce`, one for each switch of a term past its second.
+A score's *magnitude* is the sum of the sizes of its weights, and its *spread* is the same without the constant. A number *fits* if it's at most 2^63 - 1.
+
+This table says when a call won't be refused. It can still use up your memory if it makes many terms, as `all_of` does with 17 `implies` on separate switches.
 
 | Call | Succeeds |
 |-|-|
-| `constant`, `of`, `weighted`, `add`, `plus`, `minus`, `scaled`, `times`, `substitute`, `worth` | whenever its answer's magnitude fits |
-| `opposite`, `unless`, `both`, `either`, `differ`, `agree`, `implies`, `all_of`, `any_of` | if the bound in its claim fits. That's about the magnitude that the answer would have if no terms merged, such as 2^n - 1 for `any_of` n switches |
+| `constant`, `of`, `weighted`, `add`, `plus`, `minus`, `scaled`, `times`, `substitute`, `worth` | whenever its result's magnitude fits |
+| `opposite`, `unless`, `both`, `either`, `differ`, `agree`, `implies`, `all_of`, `any_of` | if the bound in its claim fits. That's about the magnitude that the result would have if no terms merged, such as 2^n - 1 for `any_of` n switches |
 | `equal_to` | whenever the magnitudes of the amount minus the target, and of its square, both fit |
 | `count` | always |
 | `exactly`, `exactly_one`, `at_most_one` | if the number of switches, plus the size of any wanted count, is at most 3,037,000,499 |
 | `at_most`, `at_least` | if twice the amount's spread, plus the distance from its constant to the limit, is at most 3,037,000,499 |
-| `strict_weight` | whenever the spread plus 1 fits, which is its answer |
-| `reduce` | if the magnitude still fits after adding 8 × (the size of its weight + 1) × (its switches - 2) for each long term |
+| `strict_weight` | whenever the spread plus 1 fits, which is its result |
+| `reduce` | if the magnitude still fits after adding 8 × (the size of its weight + 1) × (its switches - 2) for each term of three or more switches |
+
+`at_most`, `at_least` and `reduce` also refuse a score with a switch at or above the count that you give. They need numbers left below 2^56 for new switches too: 63 for a limit, and for `reduce`, one for each switch of a term past its second.
 
 ### No panics, and no endless loops
 No input makes a call panic or overflow, and every call ends. That leaves out running out of memory, and doesn't say how long a call takes.
