@@ -1,7 +1,7 @@
 # Notes
 
 ## Open questions about the spec
-- **Does a strict rule still pull the answer toward it, once my pins plainly rule it out?** Here it doesn't, just as if it couldn't be kept without them. So if I pin on a project that's over the budget by itself, a best answer ignores that budget, and its report lists the budget as broken. The alternative is to come as close to the budget as the pins allow.
+None.
 
 ## Rules that must always hold
 1. A score that I build by adding, multiplying or substituting has exactly the value that I'd get by hand, for every setting. If it's too large, I'm told, and if it isn't, it's never refused.
