@@ -12,7 +12,7 @@ fn all_reports(prepared: Prepared) -> List<Report> {
   subsets(numbers(0, prepared.tables().switch_count)).map(answer => prepared.report(answer))
 }
 
-fn within_budget(limit: Int) -> Problem {
+pub fn within_budget(limit: Int) -> Problem {
   var problem = problem_with(["a", "b", "c"])
   problem.maximize(weighing([4, 6, 5]))
   problem.add_rule("budget", :at_most(weighing([3000, 5000, 4000]), limit))
