@@ -275,6 +275,11 @@ pub fn Prepared.report(self, answer: [Int]) -> Report fails ProblemError {
     }
   }
 
+  // An answer that's really a 0 or a 1 for each switch isn't misread, unless it's too short to
+  // tell.
+  claim if answer.size > 2 and every number in answer { 0 <= number <= 1 } { fails }
+  claim if has_repeat(answer) { fails }
+
   claim if every number in answer { 0 <= number < @packed.tables.switch_count } {
     succeeds or any on: SpecSet<Switch> {
       @packed.stands_for(answer, on) and not can_report(@problem, on)
@@ -298,4 +303,9 @@ pub fn Prepared.report(self, answer: [Int]) -> Report fails ProblemError {
   }
 
   report
+}
+
+// For claims: some number is listed twice.
+pub spec fn has_repeat(answer: [Int]) -> Bool {
+  any at, number in answer { answer[..at].has(number) }
 }
