@@ -5,7 +5,7 @@ A Stet package for choosing which yes-no switches to turn on. State a problem by
 Add it to your project with `stet add PATH/TO/THIS/FOLDER local/scores`.
 
 ```stet
-import local/scores { Score }
+import local/scores { Score, Switch }
 import local/scores/conditions { is_off }
 import local/scores/problems { Problem }
 
@@ -40,9 +40,24 @@ demo/main.stet packs for a hike, with strict rules and a priced one. Build it wi
 - **A rule** is `:holds(condition)`, `:at_most(amount, number)`, `:at_least(amount, number)` or `:exactly(amount, number)`, where an amount is any score. A kept rule's *miss* is 0, a broken condition's is 1, and a broken amount's is its distance from the number.
 - **A rule is strict unless it has a price.** Then it charges price × miss × miss. The *total* is the objective plus the charges, or minus them if you want the highest.
 - **`prepare` gives tables to minimize,** whichever way you want the objective. Their switches are numbered from 0 without gaps. Your unfixed ones come first, and `name_of` says which they are. If your optimizer uses floats, ask `tables().is_safe_for_floats()` first.
-- **`report` takes any answer,** as a list of the tables' switches that are on. It gives `on`, `objective`, `total`, `keeps_strict_rules` and `broken`, by your named switches alone. Look at `keeps_strict_rules`, since an optimizer's answer may be poor, and rules that can't be kept aren't an error.
+- **`report` takes any answer,** as a list of the tables' switches that are on, once each. It gives `on`, `objective`, `total`, `keeps_strict_rules` and `broken`, by your named switches alone. Look at `keeps_strict_rules`, since an optimizer's answer may be poor, and rules that can't be kept aren't an error.
 - **A strict rule that plainly can't be kept doesn't pull the answer toward it.** If its amount's bounds or units rule it out, by themselves or with your pins, it's left out of the tables, and every report lists it as broken. To come as close as you can, give it a price.
 - **What's refused** fails with a `ProblemError` that names the culprit, and changes nothing. Nothing is ever rounded. A strict rule is measured in its coarsest units, so round thousands cost nothing, but a priced rule stays in yours, and strict rules have to outweigh its charge. So if a problem is too large, look for a priced rule with large numbers, or a strict one whose weights have no large common factor.
+
+## If your optimizer answers in 0s and 1s
+Many optimizers give a 0 or a 1 for each switch. Turn that into a list of the switches that are on:
+
+```stet
+  bits = [1, 0, 1, 0, 0, 0]
+  var answer = List<Switch>()
+  for switch, bit in bits {
+    if bit == 1 { answer.push(switch) }
+  }
+
+  Console.print("{prepared.report(answer).on}")  // ["roof", "shed"]
+```
+
+If you forget, `report` usually refuses the 0s and 1s, since it refuses any answer that lists a number twice. But **the mistake can go unseen when the tables have only one or two switches,** as they may after fixing or pinning: `[1, 0]` is read as switches 1 and 0, both on. Only `report` looks for repeats. Everywhere else, a switch that's listed twice counts once.
 
 ## Pinning a switch
 If plans change after you've prepared them, `pin` sets a switch on (`true`) or off (`false`) and takes it out of the tables, so that no optimizer can get it wrong.
@@ -109,7 +124,7 @@ On a million random terms, bench/main.stet took 0.3 s to add them up, 1.5 s to f
 A *best answer* is one with the lowest value in the tables. All of this holds with any number of pins, or none.
 - A switch, an objective or a rule is refused just when its name is empty or taken, its price is below 1, or it uses a switch that hasn't been added. The problem is then unchanged. Otherwise it's stored as you gave it, and nothing else changes.
 - For any answer, the report's objective, total, `keeps_strict_rules`, and broken rules with their misses are exactly true of the names that it lists. The names and the broken rules are in the order that you added them.
-- An answer is refused if it has a number that the tables lack. Otherwise it's refused only if a miss or the total doesn't fit in an Int.
+- An answer is refused if it has a number that the tables lack. Failing that, it's refused if it lists a number twice, with the first to come a second time. So three or more 0s and 1s never get a report. Any other answer is refused only if a miss or the total doesn't fit in an Int.
 - If some setting keeps all the strict rules and pins, then so does every best answer, and no such setting has a better total. The answer's value in the tables is its total, negated if you want the highest.
 - Tables are called safe for floats exactly when the sizes of their weights and constant add up to at most 2^53.
 

@@ -56,6 +56,7 @@ pub type ProblemError =
   | rule_too_large(Text)
   | too_large
   | not_in_tables(Int)
+  | repeated_in_answer(Int)
   | no_such_switch(Text)
   | pinned_the_other_way(Text)
 
@@ -76,6 +77,9 @@ pub ProblemError is Shown {
       :rule_too_large(name) => "the rule \"{name}\" is too large for 64 bits"
       :too_large => "the problem as a whole is too large for 64 bits"
       :not_in_tables(number) => "the answer has switch {number}, which the tables don't"
+      :repeated_in_answer(number) => {
+        "the answer repeats {number}, but an answer lists the switches that are on, once each"
+      }
       :no_such_switch(name) => "the prepared problem has no switch named \"{name}\""
       :pinned_the_other_way(name) => "the switch \"{name}\" is already pinned the other way"
     }
@@ -250,8 +254,9 @@ pub fn Prepared.name_of(self, switch: Int) -> Text? {
   if own < @problem.names.size { @problem.names.key_at(own) } else { none }
 }
 
-// An answer lists the tables' switches that are on, in any order. It's judged by your named
-// switches alone, so it doesn't matter if the slack or the helpers are set wrongly.
+// An answer lists the tables' switches that are on, once each and in any order. It isn't a 0 or a 1
+// for each switch. It's judged by your named switches alone, so it doesn't matter if the slack or
+// the helpers are set wrongly.
 pub fn Prepared.report(self, answer: [Int]) -> Report fails ProblemError {
   // The report is exactly true of the names that it lists.
   claim if succeeds {
@@ -275,22 +280,29 @@ pub fn Prepared.report(self, answer: [Int]) -> Report fails ProblemError {
     }
   }
 
-  // An answer that's really a 0 or a 1 for each switch isn't misread, unless it's too short to
-  // tell.
+  // A 0 or a 1 for each switch is never misread, unless it's too short to tell.
   claim if answer.size > 2 and every number in answer { 0 <= number <= 1 } { fails }
-  claim if has_repeat(answer) { fails }
 
-  claim if every number in answer { 0 <= number < @packed.tables.switch_count } {
+  claim if any number in answer { number < 0 or number >= @packed.tables.switch_count } {
+    fails :not_in_tables(_)
+  } else if has_repeat(answer) {
+    any at, number in answer {
+      fails :repeated_in_answer(number)
+        and answer[..at].has(number)
+        and not has_repeat(answer[..at])
+    }
+  } else {
     succeeds or any on: SpecSet<Switch> {
       @packed.stands_for(answer, on) and not can_report(@problem, on)
     }
-  } else {
-    fails :not_in_tables(_)
   }
 
   for number in answer {
     if number < 0 or number >= @packed.tables.switch_count { fail :not_in_tables(number) }
   }
+
+  // A repeat is the sign of an answer in 0s and 1s, which would be read as the wrong switches.
+  if first_repeat(answer) is some(number) { fail :repeated_in_answer(number) }
 
   chosen = @packed.unpack(answer)
   spec setting = SpecSet.of(chosen.keys())
@@ -303,6 +315,19 @@ pub fn Prepared.report(self, answer: [Int]) -> Report fails ProblemError {
   }
 
   report
+}
+
+// Returns the first number to come a second time.
+fn first_repeat(answer: [Int]) -> Int? {
+  var seen = Set<Int>()
+  for at, number in answer {
+    invariant not has_repeat(answer[..at])
+    invariant every each: Int { seen.has(each) == answer[..at].has(each) }
+
+    if not seen.add(number) { return number }
+  }
+
+  none
 }
 
 // For claims: some number is listed twice.

@@ -124,14 +124,23 @@ test "a report on any answer is true of the names that it lists" (seed: u64, pic
 
 fn checked_report(plain: Plain, prepared: Prepared, picks: [u8]) -> Report {
   switch_count = prepared.tables().switch_count
-  answer = picks.map(pick => Int(pick) % (switch_count + 1)).filter(number => number < switch_count)
+  listed = picks.map(pick => Int(pick) % (switch_count + 1)).filter(number => number < switch_count)
+  var answer = List<Int>(), repeats = List<Int>()
+  for number in listed {
+    if answer.has(number) { repeats.push(number) } else { answer.push(number) }
+  }
+
+  if repeats.first() is some(first) {
+    expect prepared.report(listed) fails :repeated_in_answer(first)
+  }
+
   report = prepared.report(answer)
   expect report == plain_report(plain, setting_of(report))
 
   // Those names are the ones that the answer has, and the fixed ones.
   chosen = answer.filter_map(switch => prepared.name_of(switch))
   expect Set.of(report.on) == Set.of(chosen + prepared.report([]).on)
-  expect prepared.report(answer + [switch_count]) fails :not_in_tables(switch_count)
+  expect prepared.report(listed + [switch_count]) fails :not_in_tables(switch_count)
   report
 }
 

@@ -80,7 +80,7 @@ test "a report goes by the named switches, however the slack is set" {
   expect [0, 1, 2].filter_map(switch => prepared.name_of(switch)) == ["a", "b", "c"]
   expect [-1, 3, 99].all(switch => prepared.name_of(switch) is none)
   expect best_reports(prepared) == [unbroken(["a", "c"], 9)]
-  expect prepared.report([2, 1, 2]) == Report {
+  expect prepared.report([2, 1]) == Report {
     on: ["b", "c"],
     objective: 11,
     total: 11,
