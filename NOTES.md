@@ -19,6 +19,7 @@ None.
 13. For any answer, however poor, the report lists every switch that I pinned on, and none that I pinned off. No pinned switch is in the tables.
 14. Pinning never alters the prepared problem that it starts from.
 15. An answer that lists a number twice never gets a report.
+16. However I hand over a setting, every score has the same value there, and the same conditions hold.
 
 ## Other rules that a user would notice
 - A switch that's listed twice in a term, a setting or a counting rule counts once. So it does for `without_helpers` and `complete`.

@@ -81,7 +81,7 @@ import local/scores { Score }
 import local/scores/conditions { all_on }
 import local/scores/fixing { fix_evident }
 import local/scores/pairs { reduce }
-import local/scores/penalties { exactly_one, strict_weight }
+import local/scores/penalties { count, exactly_one, strict_weight }
 
 fn main() {
   // Switches 0 to 3 each have a cost, and there's a discount for having 1, 2 and 3 together.
@@ -105,12 +105,22 @@ fn main() {
 - **Weights are exact.** A call fails with `TooLarge` if the sizes of a score's weights would add up to more than 2^63 - 1. A limit's penalty is a square, which the strict weight then multiplies, so use the coarsest units that you can. An optimizer that uses floats is only exact up to 2^53, which `is_safe_for_floats` tests.
 - **You say how many switches you have,** and new ones are numbered from there. Keep a `var switch_count: Size`, let `at_most` and `at_least` raise it, and pass it to `reduce` last.
 - **An answer still has the limits' slack switches,** since `without_helpers` only removes those of `reduce`. Skip the numbers past your own. If the optimizer isn't exact, it may keep a limit and still set its slack wrongly, so test the amount and not the penalty.
+- **To check one setting against many scores, make it a set once.** `value`, `holds`, `flip_effect` and `flip_effects` go through the whole list on every call, which can add up to minutes. `value_in`, `holds_in`, `flip_effect_in` and `flip_effects_in` give the same answers for a `Set<Switch>`, and only go through the terms.
+
+```stet
+  setting = Set.of(best)
+  for amount in [count([0, 1]), count([1, 2, 3])] {
+    Console.print("{amount.value_in(setting)}")  // 1, then 3
+  }
+
+  Console.print("{all_on([1, 2]).holds_in(setting)}")  // true
+```
 
 | Module | What it has |
 |-|-|
 | `scores/problems` | `Problem`, with `add_switch`, `minimize`, `maximize`, `add_rule` and `prepare`, whose result has `tables`, `name_of`, `report` and `pin`. |
-| `scores` | `Score.of`, `zero`, `constant` and `weighted` make a score. `add`, `plus`, `minus`, `negated`, `scaled`, `times`, `substitute` and `given` work out another. `value`, `flip_effect`, `flip_effects`, `bounds`, `terms`, `switches`, `degree` and `==` read one. |
-| `scores/conditions` | `is_on`, `is_off`, `all_on`, `constant`, `opposite`, `both`, `either`, `differ`, `agree`, `implies`, `all_of` and `any_of`. A condition's `worth(weight)` is a score. |
+| `scores` | `Score.of`, `zero`, `constant` and `weighted` make a score. `add`, `plus`, `minus`, `negated`, `scaled`, `times`, `substitute` and `given` work out another. `value`, `flip_effect`, `flip_effects`, `bounds`, `terms`, `switches`, `degree` and `==` read one, and the first three have `_in` forms for a set. |
+| `scores/conditions` | `is_on`, `is_off`, `all_on`, `constant`, `opposite`, `both`, `either`, `differ`, `agree`, `implies`, `all_of` and `any_of`. A condition's `worth(weight)` is a score, and `holds` or `holds_in` tests it. |
 | `scores/penalties` | `exactly_one`, `at_most_one`, `exactly`, `equal_to`, `at_most`, `at_least` and `unless`. `count` makes an amount for them, and `strict_weight` says how heavy they have to be. |
 | `scores/fixing` | `fix_evident`, whose result has `fixed`, `rest` and `complete`. |
 | `scores/pairs` | `reduce`, whose result has `score`, `tables`, `helpers`, `with_helpers` and `without_helpers`. Tables have `is_safe_for_floats`. |
@@ -145,6 +155,7 @@ These hold for all scores and settings, whenever the call succeeds.
 - Two scores are `==` exactly when they agree on every setting, and then `terms()` lists identical terms, which add up to the score. `switches()` lists just the switches that can change its value.
 - A condition is 1 when its logic says that it holds, and otherwise 0.
 - A penalty is 0 when its rule is kept, and at least 1 when it's broken. For a count, a target or a limit it's exactly the square of the distance, and for `at_most_one` the number of pairs that are on. A limit's penalty needs its slack switches at their best, and can be more if they aren't.
+- A list and a set of the same switches give the same values, the same effects of flips and the same conditions that hold, whatever their order or repeats.
 - `strict_weight` is more than the gap between any two values of the score.
 - The effect of a flip is the score after it minus the score before it. `flip_effects` has an entry for each of the score's switches, in order, and no others.
 - Setting switches the way that `fix_evident` fixed them never raises the score, so its lowest value is kept. `rest` is the score with those switches set, and each of the score's switches is either in `fixed` or in `rest`, with no others. No switch is left in `rest` whose own terms show, by their signs and sizes, that one setting is never worse.
@@ -185,6 +196,7 @@ The tests mostly compare with a plain model that tries every setting of a few sw
 - how many slack switches a limit takes;
 - the whole path with rules that can't all be kept;
 - that a switch which is evidently as good either way is fixed off, and that long terms don't slow fixing or `all_of`;
+- that a large setting doesn't slow the calls that take it as a set;
 - which pairs get helpers, and exactly what their penalties are;
 - that equal scores are fixed and reduced in the same way;
 - printing.

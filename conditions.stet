@@ -26,10 +26,18 @@ pub spec fn Condition.holds_at(self, on: SpecSet<Switch>) -> Bool { @score.at(on
 pub spec fn Condition.magnitude(self) -> Int { @score.magnitude() }
 
 // Returns whether the condition holds when the listed switches are on and all the others are off.
+// It goes through the whole list, so to try one setting on many conditions, use `holds_in`.
 pub fn Condition.holds(self, on: [Switch]) -> Bool {
   claim result == @holds_at(SpecSet.of(on))
 
   @score.value(on) == 1
+}
+
+// Returns whether it `holds` for a setting that's a set, without going through the set.
+pub fn Condition.holds_in(self, on: Set<Switch>) -> Bool {
+  claim result == @holds_at(SpecSet.of(on.keys()))
+
+  @score.value_in(on) == 1
 }
 
 // Returns the score that adds this weight when the condition holds.

@@ -4,11 +4,12 @@
 must not panic
 must terminate
 
+import ./conditions { Condition }
 import ./fixing { fix_evident }
 import ./pairs { Tables, completed, is_best, reduce }
 import ./penalties { at_least, at_most, can_be_free, stays_below, strict_weight }
 import ./problems { Prepared, Problem, ProblemError, Report }
-import ./scores { NumberingError, Score, Switch, TooLarge }
+import ./scores { NumberingError, Score, Switch, TooLarge, only_members_matter }
 import ./src/numbering { agree_below }
 import ./src/polynomial { same_value }
 import ./src/substitution { overridden, respects }
@@ -213,4 +214,22 @@ pub fn solve_pinned(prepared: Prepared, answer: [Switch]) -> Reported fails Prob
   prove prepared.packed.stands_for(answer, chosen) and problem.is_named(chosen, report.on)
   prove report.is_true_of(problem, chosen)
   Reported { tables: prepared.tables(), report }
+}
+
+// A list and a set of the same switches get the same answers, whatever their order or repeats.
+pub proof fn a_setting_is_the_same_in_either_form(
+  score: Score,
+  condition: Condition,
+  list: [Switch],
+  set: Set<Switch>,
+) {
+  require every switch: Switch { set.has(switch) == list.has(switch) }
+  claim score.value_in(set) == score.value(list)
+    and condition.holds_in(set) == condition.holds(list)
+  claim every switch: Switch {
+    score.flip_effect_in(switch, set) == score.flip_effect(switch, list)
+  }
+
+  only_members_matter(score, SpecSet.of(set.keys()), SpecSet.of(list))
+  only_members_matter(condition.score, SpecSet.of(set.keys()), SpecSet.of(list))
 }

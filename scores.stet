@@ -329,11 +329,34 @@ pub fn Score.given(self, fixed: Map<Switch, Bool>) -> Score {
   Score { polynomial: rest }
 }
 
-// Returns the score when the listed switches are on and all the others are off.
+// Returns the score when the listed switches are on and all the others are off. It goes through the
+// whole list, so to try one setting on many scores, use `value_in`.
 pub fn Score.value(self, on: [Switch]) -> Int {
   claim result == @at(SpecSet.of(on))
 
-  Int(@polynomial.value(on))
+  set = Set.of(on)
+  proof only_members_matter(self, SpecSet.of(set.keys()), SpecSet.of(on))
+  @value_in(set)
+}
+
+// Returns the `value` for a setting that's a set, as from `Set.of(on)`. It takes time in proportion
+// to the terms alone, however many switches are on.
+pub fn Score.value_in(self, on: Set<Switch>) -> Int {
+  claim result == @at(SpecSet.of(on.keys()))
+
+  Int(@polynomial.value_in(on))
+}
+
+// The order in which a setting has its switches makes no difference, before or after a flip.
+internal proof fn only_members_matter(score: Score, a: SpecSet<Switch>, b: SpecSet<Switch>) {
+  require every switch: Switch { a.has(switch) == b.has(switch) }
+  claim score.at(a) == score.at(b)
+  claim every switch: Switch { score.at(flipped(a, switch)) == score.at(flipped(b, switch)) }
+
+  same_value(score.polynomial, a, b)
+  prove every switch: Switch { score.at(flipped(a, switch)) == score.at(flipped(b, switch)) } by {
+    same_value(score.polynomial, flipped(a, switch), flipped(b, switch))
+  }
 }
 
 // Returns limits that no value is outside. They're reached if no term has more than one switch.
@@ -350,6 +373,16 @@ pub fn Score.bounds(self) -> Bounds {
 pub fn Score.flip_effect(self, switch: Switch, on: [Switch]) -> Int {
   claim result == @at(flipped(SpecSet.of(on), switch)) - @at(SpecSet.of(on))
 
+  set = Set.of(on)
+  proof only_members_matter(self, SpecSet.of(set.keys()), SpecSet.of(on))
+  @flip_effect_in(switch, set)
+}
+
+// Returns the `flip_effect` for a setting that's a set, without going through the set.
+pub fn Score.flip_effect_in(self, switch: Switch, on: Set<Switch>) -> Int {
+  spec setting = SpecSet.of(on.keys())
+  claim result == @at(flipped(setting, switch)) - @at(setting)
+
   Int(flips.effect(@polynomial, switch, on))
 }
 
@@ -357,6 +390,20 @@ pub fn Score.flip_effect(self, switch: Switch, on: [Switch]) -> Int {
 pub fn Score.flip_effects(self, on: [Switch]) -> Map<Switch, Int> {
   claim every switch: Switch {
     (result.get(switch) else 0) == @at(flipped(SpecSet.of(on), switch)) - @at(SpecSet.of(on))
+  }
+
+  claim result.keys() == @switches()
+
+  set = Set.of(on)
+  proof only_members_matter(self, SpecSet.of(set.keys()), SpecSet.of(on))
+  @flip_effects_in(set)
+}
+
+// Returns the `flip_effects` for a setting that's a set, without going through the set.
+pub fn Score.flip_effects_in(self, on: Set<Switch>) -> Map<Switch, Int> {
+  spec setting = SpecSet.of(on.keys())
+  claim every switch: Switch {
+    (result.get(switch) else 0) == @at(flipped(setting, switch)) - @at(setting)
   }
 
   claim result.keys() == @switches()

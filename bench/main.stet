@@ -78,6 +78,11 @@ fn run(size: Size) {
     total.value(on)
   })
 
+  timed("small amounts checked", () => {
+    setting = Set.of(on)
+    numbers(size).count(at => penalties.count([at, at + 1, at + 2]).value_in(setting) <= 2)
+  })
+
   timed("terms, listed", () => score.terms().size)
   timed("flip effects", () => score.flip_effects(on).size)
   timed("substitution", () => score.substitute(0, is_off(1)).value(on))

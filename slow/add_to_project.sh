@@ -35,7 +35,9 @@ fn describe(weight: Int) -> Text {
   fixing = fix_evident(amount.plus(rules.scaled(strict_weight(amount))))
   reduction = reduce(fixing.rest, switch_count)
   on = fixing.complete(reduction.without_helpers(reduction.with_helpers([0])))
-  "{reduction.tables().constant} {amount} {amount.value(on)} {amount.flip_effects(on)}"
+  set = Set.of(on)
+  quick = "{amount.value_in(set)} {amount.flip_effects_in(set)} {is_on(0).holds_in(set)}"
+  "{reduction.tables().constant} {amount} {amount.value(on)} {amount.flip_effects(on)} {quick}"
 }
 
 fn solve(weight: Int) -> Text {

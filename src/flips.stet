@@ -11,12 +11,11 @@ spec fn change(terms: [Entry], switch: Switch, on: SpecSet<Switch>) -> Int {
   value_of(terms, flipped(on, switch)) - value_of(terms, on)
 }
 
-pub fn effect(polynomial: Polynomial, switch: Switch, switches_on: [Switch]) -> i128 {
-  spec setting = SpecSet.of(switches_on)
+pub fn effect(polynomial: Polynomial, switch: Switch, on: Set<Switch>) -> i128 {
+  spec setting = SpecSet.of(on.keys())
   claim result == polynomial.at(flipped(setting, switch)) - polynomial.at(setting)
   claim size_of(result) <= polynomial.magnitude
 
-  on = Set.of(switches_on)
   var total: i128 = 0
   for group, weight in polynomial.weights {
     invariant size_of(total) + magnitude_of(_rest.entry_list()) <= polynomial.magnitude
@@ -33,17 +32,16 @@ pub fn effect(polynomial: Polynomial, switch: Switch, switches_on: [Switch]) -> 
 }
 
 // Adds the effect of flipping each switch to its entry, in one pass over the terms.
-pub fn add_effects(edit effects: Map<Switch, Int>, polynomial: Polynomial, switches_on: [Switch]) {
+pub fn add_effects(edit effects: Map<Switch, Int>, polynomial: Polynomial, on: Set<Switch>) {
   proved require has_room(effects, polynomial.magnitude)
   proved require every switch: Switch { effects.has(switch) or not polynomial.has(switch) }
-  spec setting = SpecSet.of(switches_on)
+  spec setting = SpecSet.of(on.keys())
   claim effects.keys() == (old effects).keys()
   claim every switch: Switch {
     (effects.get(switch) else 0) - ((old effects).get(switch) else 0)
       == polynomial.at(flipped(setting, switch)) - polynomial.at(setting)
   }
 
-  on = Set.of(switches_on)
   for group, weight in polynomial.weights {
     invariant has_room(effects, magnitude_of(_rest.entry_list()))
     invariant every switch: Switch {

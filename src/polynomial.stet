@@ -134,15 +134,6 @@ pub fn Polynomial.times(self, other: Polynomial) -> Polynomial {
   product
 }
 
-pub fn Polynomial.value(self, switches_on: [Switch]) -> i128 {
-  claim result == @at(SpecSet.of(switches_on))
-  claim size_of(result) <= @magnitude
-
-  on = Set.of(switches_on)
-  proof same_value(self, SpecSet.of(on.keys()), SpecSet.of(switches_on))
-  @value_in(on)
-}
-
 // Takes time in proportion to the terms alone, however many switches are on.
 pub fn Polynomial.value_in(self, on: Set<Switch>) -> i128 {
   spec setting = SpecSet.of(on.keys())

@@ -51,7 +51,7 @@ pub fn report_on(problem: Problem, on: Set<Switch>) -> Report fails ProblemError
 
   claim succeeds == can_report(problem, setting)
 
-  objective = Int(problem.objective.polynomial.value_in(on))
+  objective = problem.objective.value_in(on)
   var broken = List<Broken>(), keeps_strict_rules = true, charges: i128 = 0
   for at, rule in problem.rules {
     invariant charges == charges_at(problem.rules[..at], setting)

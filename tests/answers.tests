@@ -36,5 +36,5 @@ test "with two switches, 0s and 1s are only refused if they repeat, and a settin
   expect outcome(prepared, [0, 0]).starts_with("the answer repeats 0,")
   expect outcome(prepared, [1, 1]).starts_with("the answer repeats 1,")
   expect prepared.report([1, 0]) == unbroken(["a", "b"], -1)
-  expect score.value([0, 0, 1]) == -1
+  expect score.value([0, 0, 1]) == -1 and score.value_in(Set.of([0, 0, 1])) == -1
 }

@@ -7,12 +7,14 @@ test "a flip's effect is the score after it minus the score before" (small: List
   for on in settings() {
     effects = score.flip_effects(on)
     expect effects.keys() == score.switches()
+    expect score.flip_effects_in(Set.of(on.reversed())).entry_list() == effects.entry_list()
 
     // The last of these switches isn't in any term.
     for switch in 0..=few {
       after = with_switch(on, switch, not on.has(switch))
       change = plain_value(terms, after) - plain_value(terms, on)
       expect score.flip_effect(switch, on) == change
+      expect score.flip_effect_in(switch, Set.of(on)) == change
       expect (effects.get(switch) else 0) == change
     }
   }

@@ -53,6 +53,7 @@ test "a condition is 1 when its formula is true, and otherwise 0" (formula: Form
   condition = condition_of(formula)
   for on in settings() {
     expect condition.holds(on) == is_true(formula, on)
+    expect condition.holds_in(Set.of(on)) == is_true(formula, on)
     expect condition.score.value(on) == Int(is_true(formula, on))
     expect condition.worth(-7).value(on) == if is_true(formula, on) { -7 } else { 0 }
   }
