@@ -233,6 +233,16 @@ pub fn Prepared.pin(self, name: Str, is_on: Bool) -> Prepared fails ProblemError
   Prepared { problem: @problem, pins, packed: pinned }
 }
 
+// Pins each (name, is_on) in the list.
+pub fn Prepared.pin_all(self, pins: [(Str, Bool)]) -> Prepared fails ProblemError {
+  // However many pins there are, the tables are worked out just once.
+  claim preparing.prepare.calls.size <= 1
+
+  var pinned = self
+  for (name, is_on) in pins { pinned = pinned.pin(name, is_on) }
+  pinned
+}
+
 // Returns the problem with the pins put into its objective and its rules.
 fn Problem.given(self, pins: Map<Switch, Bool>) -> Problem {
   claim identical(result.names, @names) and is_given(result, self, pins)

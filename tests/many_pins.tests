@@ -16,9 +16,7 @@ fn thousand_projects() -> Problem {
 // This runs out of time if each pin takes as long as preparing does.
 test "a hundred of a thousand projects are pinned off in good time" {
   dropped = numbers(0, 100).map(i => "project {i}")
-  var pinned = thousand_projects().prepare()
-  for name in dropped { pinned = pinned.pin(name, false) }
-
+  pinned = thousand_projects().prepare().pin_all(dropped.map(name => (name, false)))
   expect unfixed_names(pinned) == numbers(100, 1000).map(i => "project {i}")
   expect pinned.report([]).on.is_empty()
   expect pinned.report(numbers(0, pinned.tables().switch_count)).on == unfixed_names(pinned)
