@@ -20,6 +20,7 @@ None.
 14. Pinning never alters the prepared problem that it starts from.
 15. An answer that lists a number twice never gets a report.
 16. However I hand over a setting, every score has the same value there, and the same conditions hold.
+17. Where pinning switches one by one succeeds, pinning them in one call gives identical tables and reports.
 
 ## Other rules that a user would notice
 - A switch that's listed twice in a term, a setting or a counting rule counts once. So it does for `without_helpers` and `complete`.
@@ -44,4 +45,5 @@ None.
 - A report is refused, with the rule's name, if a miss is more than 2^63 - 1.
 - A switch that was fixed as evident, or that nothing depends on, can be pinned either way. A pin can also bring back into the tables a switch that had been fixed.
 - The order of my pins makes no difference to the tables.
+- A list of pins with an unknown or reversed switch is refused for that, even if its tables would be too large as well.
 - A pin is refused if the new tables would be too large, as when it brings back long terms with weights near the limit, or the old tables only just fit because some penalties canceled each other. The culprit is named as it is when a problem is prepared.

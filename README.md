@@ -66,12 +66,14 @@ If plans change after you've prepared them, `pin` sets a switch on (`true`) or o
   // The porch is already signed for. Give `signed.tables()` to the optimizer instead.
   signed = prepared.pin("porch", true)
   Console.print("{signed.report([]).on}")  // ["porch"]
-  no_roof = signed.pin("roof", false)
+  no_more = signed.pin_all([("roof", false), ("shed", false)])
 ```
 
+- **To pin several, use `pin_all`.** Each call of `pin` takes about as long as `prepare`, and so does a whole list. The tables and reports are the same as if you'd pinned them one by one. A switch that's listed twice the same way counts once, and an empty list changes nothing.
 - **You get a new prepared problem,** and the old one doesn't change. The switches are numbered afresh, and more of them may drop out, so ask its own `name_of` and `report` about its answers.
 - **A pin binds as a strict rule does,** but is never listed as broken. The objective, the total and each miss still count the pinned switch. Pins that make the strict rules impossible aren't an error.
 - **A pin is refused** if the prepared problem lacks the switch, or you've pinned it the other way. Near the 64-bit limit, the new tables can also be too large, though the old ones fit.
+- **A list is refused whole,** with the name of its first switch that's unknown or pinned the other way, already or earlier in the list. Whether it's too large goes by the final tables alone.
 
 ## Working with scores
 A problem is made from calls that you can also make yourself. Build a score from weights, conditions and penalties, fix the switches whose best setting is evident, and reduce the rest to pairs.
@@ -118,7 +120,7 @@ fn main() {
 
 | Module | What it has |
 |-|-|
-| `scores/problems` | `Problem`, with `add_switch`, `minimize`, `maximize`, `add_rule` and `prepare`, whose result has `tables`, `name_of`, `report` and `pin`. |
+| `scores/problems` | `Problem`, with `add_switch`, `minimize`, `maximize`, `add_rule` and `prepare`, whose result has `tables`, `name_of`, `report`, `pin` and `pin_all`. |
 | `scores` | `Score.of`, `zero`, `constant` and `weighted` make a score. `add`, `plus`, `minus`, `negated`, `scaled`, `times`, `substitute` and `given` work out another. `value`, `flip_effect`, `flip_effects`, `bounds`, `terms`, `switches`, `degree` and `==` read one, and the first three have `_in` forms for a set. |
 | `scores/conditions` | `is_on`, `is_off`, `all_on`, `constant`, `opposite`, `both`, `either`, `differ`, `agree`, `implies`, `all_of` and `any_of`. A condition's `worth(weight)` is a score, and `holds` or `holds_in` tests it. |
 | `scores/penalties` | `exactly_one`, `at_most_one`, `exactly`, `equal_to`, `at_most`, `at_least` and `unless`. `count` makes an amount for them, and `strict_weight` says how heavy they have to be. |
@@ -127,7 +129,7 @@ fn main() {
 
 Some conditions have no short polynomial. `any_of` n switches has 2^n - 1 terms, and `all_of` n `is_off`s has 2^n, so past about 20 they will use up your memory. To require one of many, use the rule `:at_least(count(switches), 1)` or the penalty `at_least`, which stay in pairs.
 
-On a million random terms, bench/main.stet took 0.3 s to add them up, 1.5 s to fix switches and 5 s to reduce them, in 700 MB. Fixing one term of a million switches took 1.3 s. Reducing takes time as the square of a term's length, which is about 4 s for 100,000 switches. A problem with 100,000 switches and 200,000 short rules took 4.4 s to prepare, about as long for each pin, and 30 ms to report on.
+On a million random terms, bench/main.stet took 0.3 s to add them up, 1.5 s to fix switches and 5 s to reduce them, in 700 MB. Fixing one term of a million switches took 1.3 s. Reducing takes time as the square of a term's length, which is about 4 s for 100,000 switches. A problem with 100,000 switches and 200,000 short rules took 4.4 s to prepare, about as long for each pin or list of pins, and 30 ms to report on.
 
 ## What's proved
 ### A named problem
@@ -143,10 +145,11 @@ A *best answer* is one with the lowest value in the tables. All of this holds wi
 - A pin keeps your switches, objective, rules and earlier pins. Pinning a switch the same way again gives an identical prepared problem.
 - A pin never alters the prepared problem that it starts from. The compiler enforces that.
 - A pin is refused, with the name, if the prepared problem lacks the switch or it's pinned the other way. Any other refusal says that something is too large.
+- The same goes for a list of pins. It adds just those pins, and with no new one it gives an identical prepared problem. A refusal names the first switch that's unknown or pinned the other way, already or earlier in the list. The tables are worked out at most once.
 
 ### What those proofs leave out
 - If the strict rules and pins can't all be kept, nothing is proved of which answer is best. It may even break a strict rule that could have been kept, to come closer on another. Its report is still true.
-- It's only tested that `prepare` and `pin` succeed unless something is too large. A pin can be too large even though the problem prepared.
+- It's only tested that `prepare`, `pin` and `pin_all` succeed unless something is too large. A pin can be too large even though the problem prepared.
 - It's only tested that the tables' switches are numbered without gaps, and that `name_of` agrees with the report.
 
 ### Working with scores yourself
@@ -190,6 +193,7 @@ To have the same proved of your own code, write `must terminate` in its file and
 The tests mostly compare with a plain model that tries every setting of a few switches, with weights of every size. They cover:
 - that a problem is prepared unless it's too large, even if its rules can't be kept, and which culprit a refusal names;
 - that a pin is accepted unless the new tables are too large, even if it makes the strict rules impossible, and that the order of pins makes no difference;
+- that a list of pins gives the same tables and reports as those pins one by one, and is too large only if its final tables are;
 - that a strict rule gives the same tables in any units, and doesn't pull the answer if it plainly can't be kept;
 - that a problem's tables have no gaps, with or without pins, that your unfixed switches come first, what `name_of` says, and that a switch which nothing depends on is off unless it's pinned on;
 - that `reduce` is refused only if its answer doesn't fit, and that a limit isn't refused for the size of a constant that's near it;

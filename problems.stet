@@ -192,7 +192,7 @@ pub fn Problem.prepare(self) -> Prepared fails ProblemError {
 
 // Returns a new prepared problem, in which the switch is always on (true) or always off (false) and
 // isn't in the tables. Those are numbered afresh, and take about as long as `prepare` to work out.
-// Pins that make the strict rules impossible aren't an error.
+// So for several pins, use `pin_all`. Pins that make the strict rules impossible aren't an error.
 pub fn Prepared.pin(self, name: Str, is_on: Bool) -> Prepared fails ProblemError {
   claim if @problem.names.position(name) is some(switch) {
     if @pins.get(switch) is some(earlier) {
@@ -215,14 +215,53 @@ pub fn Prepared.pin(self, name: Str, is_on: Bool) -> Prepared fails ProblemError
     }
   }
 
-  switch = @problem.names.position(name) else fail :no_such_switch(name)
-  if @pins.get(switch) is some(earlier) {
-    if earlier != is_on { fail :pinned_the_other_way(name) }
-    return self
+  @pin_all([(name, is_on)])
+}
+
+// Pins each (name, is_on) in the list, in about the time of one `pin`. If any can't be pinned, the
+// whole list is refused, and the first is named. Only the final tables can be too large.
+pub fn Prepared.pin_all(self, list: [(Str, Bool)]) -> Prepared fails ProblemError {
+  claim if @can_pin_all(list) {
+    succeeds or fails :too_large | :rule_too_large(_)
+  } else {
+    any at, pin in list {
+      name = pin.0
+      @can_pin_all(list[..at])
+        and not @can_pin(pin, list[..at])
+        and if @problem.names.has(name) {
+          fails :pinned_the_other_way(name)
+        } else {
+          fails :no_such_switch(name)
+        }
+    }
   }
 
-  var pins = copy @pins
-  pins[switch] = is_on
+  // It's the same problem, with these pins and all the earlier ones.
+  claim if succeeds {
+    identical(result.problem, @problem) and @adds_pins(list, result.pins)
+  }
+
+  claim if every pin in list { @has_pin(pin) } { succeeds and identical(result, self) }
+
+  // However many pins there are, the tables are worked out just once.
+  claim preparing.prepare.calls.size <= 1
+
+  var pins = copy @pins, has_new = false
+  for at, (name, is_on) in list {
+    invariant @can_pin_all(list[..at]) and @adds_pins(list[..at], pins)
+    invariant every switch, _ in pins { switch < @problem.names.size }
+    invariant has_new == any done in list[..at] { not @has_pin(done) }
+
+    switch = @problem.names.position(name) else fail :no_such_switch(name)
+    if pins.get(switch) is some(earlier) {
+      if earlier != is_on { fail :pinned_the_other_way(name) }
+    } else {
+      pins[switch] = is_on
+      has_new = true
+    }
+  }
+
+  if not has_new { return self }
 
   // Start from the problem and not from its tables, since a switch that was evident may not be now.
   rest = @problem.given(pins)
@@ -233,14 +272,28 @@ pub fn Prepared.pin(self, name: Str, is_on: Bool) -> Prepared fails ProblemError
   Prepared { problem: @problem, pins, packed: pinned }
 }
 
-// Pins each (name, is_on) in the list.
-pub fn Prepared.pin_all(self, pins: [(Str, Bool)]) -> Prepared fails ProblemError {
-  // However many pins there are, the tables are worked out just once.
-  claim preparing.prepare.calls.size <= 1
+// For claims: the switch with this name is already pinned this way.
+pub spec fn Prepared.has_pin(self, pin: (Str, Bool)) -> Bool {
+  @problem.names.position(pin.0) is some(switch) and @pins.get(switch) == pin.1
+}
 
-  var pinned = self
-  for (name, is_on) in pins { pinned = pinned.pin(name, is_on) }
-  pinned
+// For claims: the switch exists, and isn't pinned the other way, already or earlier in the list.
+pub spec fn Prepared.can_pin(self, pin: (Str, Bool), earlier: [(Str, Bool)]) -> Bool {
+  reversed = (pin.0, not pin.1)
+  @problem.names.has(pin.0) and not @has_pin(reversed) and not earlier.has(reversed)
+}
+
+pub spec fn Prepared.can_pin_all(self, list: [(Str, Bool)]) -> Bool {
+  every at, pin in list { @can_pin(pin, list[..at]) }
+}
+
+// For claims: the pins are just the earlier ones and those in the list.
+pub spec fn Prepared.adds_pins(self, list: [(Str, Bool)], pins: Map<Switch, Bool>) -> Bool {
+  every switch, name in @problem.names.keys() {
+    every is_on: Bool {
+      (pins.get(switch) == is_on) == (@pins.get(switch) == is_on or list.has((name[..], is_on)))
+    }
+  }
 }
 
 // Returns the problem with the pins put into its objective and its rules.

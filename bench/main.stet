@@ -105,6 +105,11 @@ fn run(size: Size) {
   timed("switches in a prepared problem", () => problem.prepare().tables().switch_count)
   prepared = problem.prepare()
   timed("switches left after a pin", () => prepared.pin("switch 1", true).tables().switch_count)
+  timed("switches left after many pins", () => {
+    names = numbers(size / 100).map(switch => "switch {switch}")
+    prepared.pin_all(names.map(name => (name, false))).tables().switch_count
+  })
+
   timed("broken rules in a report", () => {
     prepared.report(numbers(prepared.tables().switch_count)).broken.size
   })

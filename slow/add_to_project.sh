@@ -50,7 +50,7 @@ fn solve(weight: Int) -> Text {
   problem.add_rule("priced", :holds(is_off(0)), price: weight)
   prepared = problem.prepare()
   name = prepared.name_of(weight) else ""
-  pinned = prepared.pin(name, weight > 0)
+  pinned = prepared.pin(name, weight > 0).pin_all([("a", true), (name, weight > 1)])
   "{prepared.tables().is_safe_for_floats()} {name} {prepared.report([weight])} {pinned.report([])}"
 }
 

@@ -2,7 +2,7 @@
 
 import scores { Score }
 import scores/conditions { differ, is_off, is_on }
-import scores/problems { Broken, Demand, Problem }
+import scores/problems { Broken, Demand, Prepared, Problem }
 import ./model { numbers }
 import ./stating { problem_with, weighing }
 
@@ -76,13 +76,26 @@ test "an objective at the limit can be pinned either way" {
   expect problem.prepare().pin("a", false).tables().constant == 0
 }
 
-test "a pin is refused if it brings back terms that are too large to reduce" {
+// Its long terms only matter once d is on.
+fn gated_parity() -> Prepared {
   var problem = problem_with(["a", "b", "c", "d"])
   gated = parity().amount().plus(Score.constant(6)).times(is_on(3).score)
   problem.minimize(gated.scaled(1 << 58))
-  prepared = problem.prepare()
+  problem.prepare()
+}
+
+test "a pin is refused if it brings back terms that are too large to reduce" {
+  prepared = gated_parity()
   expect prepared.pin("d", true) fails :too_large
   expect prepared.pin("d", false).report([]).total == 0
+}
+
+test "a list of pins is too large only if its final tables are, and a bad name comes first" {
+  prepared = gated_parity()
+  expect prepared.pin_all([("d", true), ("a", false)]).tables()
+    == prepared.pin("a", false).pin("d", true).tables()
+  expect prepared.pin_all([("d", true)]) fails :too_large
+  expect prepared.pin_all([("d", true), ("e", true)]) fails :no_such_switch("e")
 }
 
 fn is_safe_for_floats(weight: Int, constant: Int) -> Bool {

@@ -1,9 +1,45 @@
 // Pins a list of switches at once.
 
-import scores/problems { Problem }
+import scores/problems { Broken, Prepared, Problem, Report }
 import ./model { numbers }
+import ./pins { light_hike }
 import ./problem_model { unfixed_names }
+import ./problems as worked { best_reports, unbroken }
 import ./stating { weighing }
+
+test "a list of pins gives the tables of the same pins one by one, and a repeat counts once" {
+  prepared = light_hike()
+  pinned = prepared.pin_all([("chair", true), ("tent", true), ("chair", true)])
+  expect pinned.tables() == prepared.pin("tent", true).pin("chair", true).tables()
+
+  pack = unbroken(["tent", "chair", "map"], 17)
+  expect best_reports(pinned)
+    == [Report { ..pack, total: 16, broken: [Broken { rule: "light", miss: 1 }] }]
+  expect prepared.tables() == light_hike().tables()
+  expect best_reports(prepared) == best_reports(light_hike())
+}
+
+fn with_tent_and_chair() -> Prepared { light_hike().pin_all([("chair", true), ("tent", true)]) }
+
+test "a list with no new pin gives identical tables" {
+  pinned = with_tent_and_chair()
+  expect pinned.pin_all([]).tables() == pinned.tables()
+  expect pinned.pin_all([("tent", true)]).tables() == pinned.tables()
+  expect light_hike().pin_all([]).tables() == light_hike().tables()
+}
+
+test "a list is refused with its first switch that's unknown or pinned the other way" {
+  pinned = with_tent_and_chair()
+  expect pinned.pin_all([
+    ("stove", true),
+    ("tent", false),
+    ("kayak", true),
+  ]) fails :pinned_the_other_way("tent")
+  expect pinned.pin_all([("stove", true), ("kayak", true), ("tent", false)]) fails :no_such_switch(
+    "kayak"
+  )
+  expect pinned.pin_all([("stove", true), ("stove", false)]) fails :pinned_the_other_way("stove")
+}
 
 fn thousand_projects() -> Problem {
   var problem = Problem()

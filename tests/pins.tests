@@ -38,11 +38,13 @@ test "pinning leaves the prepared problem as it was, so another switch can be pi
   expect best_reports(pinned) == [unbroken(["b"], 6)]
 }
 
-fn hike_with_tent() -> Prepared {
+pub fn light_hike() -> Prepared {
   var problem = hike()
   problem.add_rule("light", :at_most(kilos(), 6), price: 1)
-  problem.prepare().pin("tent", true)
+  problem.prepare()
 }
+
+fn hike_with_tent() -> Prepared { light_hike().pin("tent", true) }
 
 test "the objective, the total and each miss count a pinned switch" {
   pinned = hike_with_tent()

@@ -210,3 +210,25 @@ test "neither the order of the pins nor a repeat changes the tables" (seed: u64,
   expect a.tables() == b.tables() and unfixed_names(a) == unfixed_names(b)
   expect a.report([]) == b.report([])
 }
+
+test "a list of pins does what they do one by one" (
+  seed: u64,
+  pins: Pins,
+  split: u8,
+  picks: List<u8>,
+) {
+  plain = random_problem(seed)
+  at = Int(split) % (pins.size + 1)
+  (start, later) = (pinned(plain, pins[..at]), pins[at..])
+  if later.first_where(pin => not binding(pins).has(pin)) is some(first) {
+    name = names[first.switch]
+    expect start.pin_all(by_name(later)) fails :pinned_the_other_way(name)
+  }
+
+  together = start.pin_all(by_name(later.filter(pin => binding(pins).has(pin))))
+  singly = pinned(plain, pins)
+  expect together.tables() == singly.tables() and unfixed_names(together) == unfixed_names(singly)
+  expect checked_report(plain, together, picks) == checked_report(plain, singly, picks)
+}
+
+fn by_name(pins: [Pin]) -> List<(Str, Bool)> { pins.map(pin => (names[pin.switch], pin.is_on)) }
