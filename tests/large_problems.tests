@@ -2,6 +2,7 @@
 
 import scores { Score }
 import scores/conditions { differ, is_off, is_on }
+import scores/penalties { count }
 import scores/problems { Broken, Demand, Prepared, Problem }
 import ./model { numbers }
 import ./stating { problem_with, weighing }
@@ -34,6 +35,17 @@ test "so is one that's too large once it outweighs the objective" {
   problem.maximize(weighing([1_000_000, 1_000_000]))
   problem.add_rule("budget", :at_most(weighing([5_000_001, 5_000_000]), 7_000_000))
   expect problem.prepare() fails :rule_too_large("budget")
+}
+
+test "so it is when the objective is exactly at the limit" {
+  var problem = problem_with(["a", "b", "c"])
+  objective = weighing([each(Int.max_value(), Int.max_value() - 1)])
+  if each(true, false) { problem.minimize(objective) } else { problem.maximize(objective) }
+  problem.add_rule("loose", :at_most(count([1, 2]), 2))
+  expect problem.prepare() succeeds
+
+  problem.add_rule("apart", :holds(differ(is_on(1), is_on(2))))
+  expect problem.prepare() fails :rule_too_large("apart")
 }
 
 test "no rule is named if they're only too large together" {
