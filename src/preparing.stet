@@ -177,22 +177,25 @@ fn to_minimize(problem: Problem) -> Score {
 // Returns the first rule that's too large by itself, or else the first that's too large once it
 // outweighs the objective. No rule is blamed for that if the objective is too large already.
 fn culprit(problem: Problem) -> Text? {
-  if first_too_large(problem, 1) is some(name) { return name }
+  if first_too_large(problem, 0) is some(name) { return name }
   _ = pack(to_minimize(problem)) catch _ { return none }
-  weight = strict_weight(problem.objective) catch _ { return none }
-  first_too_large(problem, weight)
+  bounds = problem.objective.bounds()
+  first_too_large(problem, bounds.high - bounds.low)
 }
 
-fn first_too_large(problem: Problem, weight: Int) -> Text? {
-  rule = try problem.rules.first_where(rule => not fits_alone(rule, weight, problem.names.size))
+fn first_too_large(problem: Problem, spread: Int) -> Text? {
+  rule = try problem.rules.first_where(rule => not fits_alone(rule, spread, problem.names.size))
   rule.name
 }
 
-fn fits_alone(rule: Rule, weight: Int, own_count: Size) -> Bool {
+// A strict rule's weight is 1 more than the spread that it has to outweigh. That may not be an Int,
+// so the penalty is scaled by the spread and then added once more.
+fn fits_alone(rule: Rule, spread: Int, own_count: Size) -> Bool {
   proved require rule.demand.is_counted(own_count)
 
   var switch_count = own_count
-  factor = if rule.price is none { weight } else { 1 }
-  _ = pack(rule.penalty(edit switch_count).scaled(factor)) catch _ { return false }
+  penalty = rule.penalty(edit switch_count) catch _ { return false }
+  extra = if rule.price is none { spread } else { 0 }
+  _ = pack(penalty.scaled(extra).plus(penalty)) catch _ { return false }
   true
 }

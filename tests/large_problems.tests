@@ -7,7 +7,7 @@ import scores/problems { Broken, Demand, Prepared, Problem }
 import ./model { numbers }
 import ./stating { problem_with, weighing }
 
-// A problem whose first rule is never the one to blame.
+// A problem whose first rule is as light as a strict rule can be.
 fn innocent() -> Problem {
   var problem = problem_with(["a", "b", "c"])
   problem.add_rule("small", :holds(is_off(2)))
@@ -46,6 +46,15 @@ test "so it is when the objective is exactly at the limit" {
 
   problem.add_rule("apart", :holds(differ(is_on(1), is_on(2))))
   expect problem.prepare() fails :rule_too_large("apart")
+}
+
+test "the lightest strict rule fits by itself at a weight of 2^63 - 1, but not at 2^63" {
+  var problem = innocent()
+  problem.minimize(weighing([Int.max_value() - 1]))
+  expect problem.prepare() fails :too_large
+
+  problem.minimize(weighing([Int.max_value()]))
+  expect problem.prepare() fails :rule_too_large("small")
 }
 
 test "no rule is named if they're only too large together" {
