@@ -127,9 +127,33 @@ fn main() {
 | `scores/fixing` | `fix_evident`, whose result has `fixed`, `rest` and `complete`. |
 | `scores/pairs` | `reduce`, whose result has `score`, `tables`, `helpers`, `with_helpers` and `without_helpers`. Tables have `is_safe_for_floats`. |
 
-Some conditions have no short polynomial. `any_of` n switches has 2^n - 1 terms, and `all_of` n `is_off`s has 2^n, so past about 20 they will use up your memory. To require one of many, use the rule `:at_least(count(switches), 1)` or the penalty `at_least`, which stay in pairs.
+## Time and memory
+Some conditions have no short polynomial. `any_of` n switches has 2^n - 1 terms, and `all_of` n `is_off`s has 2^n, so past about 20 they will use up your memory. To require one of many, use the rule `:at_least(count(switches), 1)` or the penalty `at_least`. Those stay in pairs, but they aren't cheap for thousands of switches.
 
-On a million random terms, bench/main.stet took 0.3 s to add them up, 1.5 s to fix switches and 5 s to reduce them, in 700 MB. Fixing one term of a million switches took 1.3 s. Reducing takes time as the square of a term's length, which is about 4 s for 100,000 switches. A problem with 100,000 switches and 200,000 short rules took 4.4 s to prepare, about as long for each pin or list of pins, and 30 ms to report on.
+**A wide rule costs the square of its width.** A count, a target or a limit, such as a budget, makes a pair of every two of its switches. So twice the switches take four times the memory, and four to six times as long. This is `prepare` with that one rule:
+
+| Switches | Pairs | Time | Peak memory |
+|-:|-:|-:|-:|
+| 750 | 290,000 | 0.4 s | 120 MB |
+| 1,500 | 1.1 million | 1.8 s | 480 MB |
+| 3,000 | 4.5 million | 10 s | 1.8 GB |
+| 6,000 | 18 million | 48 s | 6.9 GB |
+
+**Long terms are much slower to reduce than short ones,** whether you call `reduce` or `prepare` does. The time grows somewhat faster than the number of terms. It grows faster than the square of their length up to about 25 switches, and after that, twice the length takes about 2.5 times as long. These are random terms on 1,000 switches:
+
+| Terms | Switches in each | Time | Peak memory |
+|-:|-:|-:|-:|
+| 4,000 | 4 | 0.02 s | 14 MB |
+| 4,000 | 12 | 0.8 s | 60 MB |
+| 4,000 | 25 | 6 s | 120 MB |
+| 4,000 | 50 | 15 s | 180 MB |
+| 4,000 | 100 | 37 s | 320 MB |
+| 16,000 | 50 | 95 s | 660 MB |
+| 100,000 | 10 | 31 s | 520 MB |
+
+For a very long term, it's the square of the length again, which is about 4 s for one of 100,000 switches. bench/growth.stet measured both tables.
+
+On a million random terms of one to four switches each, bench/main.stet took 0.3 s to add them up, 1.5 s to fix switches and 5 s to reduce them, in 700 MB. Fixing one term of a million switches took 1.3 s. A problem with 100,000 switches and 200,000 short rules took 4.4 s to prepare, about as long for each pin or list of pins, and 30 ms to report on.
 
 ## What's proved
 ### A named problem

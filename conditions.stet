@@ -2,7 +2,7 @@
 //
 // A condition has no helper switches, so some need many terms. "Any of these n switches" has
 // 2^n - 1, and so has a chain of n `differ`s. To require that one of many switches is on, use
-// `penalties.at_least`.
+// `penalties.at_least`, which has about n^2 / 2.
 
 pub module
 
