@@ -23,8 +23,6 @@ None.
 17. Where pinning switches one by one succeeds, pinning them in one call gives identical tables and reports.
 
 ## Other rules that a user would notice
-- A switch that's listed twice in a term, a setting or a counting rule counts once. So it does for `without_helpers` and `complete`.
-- An answer with repeats is refused with the first number to come a second time, unless it also has a number that the tables lack. Then it's refused for that.
 - A score can't have the weight -2^63, since its size is over the limit.
 - A penalty for a count, a target or a limit is the square of the distance, so it's refused as too large if the amount can be more than about 3 billion from the target or limit, and sooner if it has many switches. The size of the target or limit itself doesn't matter. `at_most_one` costs 1 for each pair that's on.
 - A limit that the amount's bounds always keep is the zero score, and takes no slack switches. A limit that's refused takes none either.
