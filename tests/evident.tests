@@ -64,6 +64,10 @@ test "a switch with no evident setting is left alone" {
   expect fixing.fixed.is_empty() and fixing.rest == score
 }
 
+test "completing a setting overrides the fixed switches, and lists the others once each" {
+  expect fix_evident(Score.weighted([(0, 2), (1, -3)])).complete([5, 0, 5]) == [1, 5]
+}
+
 test "terms that cancel once a switch is fixed make others evident" {
   clash = [term(-1, [0]), term(-1, [1]), term(9, [0, 1])]
   fixing = fix_evident(Score.of(clash + [term(-9, [0, 1, 2]), term(-1, [2])]))

@@ -1,7 +1,7 @@
 // Problems whose numbers are near the limits, or that have many rules.
 
 import scores { Score }
-import scores/conditions { differ, is_off, is_on }
+import scores/conditions { differ, implies, is_off, is_on }
 import scores/penalties { count }
 import scores/problems { Broken, Demand, Prepared, Problem }
 import ./model { numbers }
@@ -117,6 +117,20 @@ test "a list of pins is too large only if its final tables are, and a bad name c
     == prepared.pin("a", false).pin("d", true).tables()
   expect prepared.pin_all([("d", true)]) fails :too_large
   expect prepared.pin_all([("d", true), ("e", true)]) fails :no_such_switch("e")
+}
+
+test "a pin that brings back a rule which is too large names it" {
+  var problem = problem_with(["a", "b", "c", "d"])
+  problem.minimize(weighing([0, 0, 0, 6 << 58]))
+  odd = differ(is_on(0), differ(is_on(1), is_on(2)))
+  problem.add_rule("odd", :holds(implies(is_on(3), odd)), price: 1 << 58)
+  prepared = problem.prepare()
+  expect prepared.tables().switch_count == 0
+  expect prepared.pin("d", true) fails :rule_too_large("odd")
+  expect prepared.pin_all([("d", true)]) fails :rule_too_large("odd")
+
+  pinned = prepared.pin_all([("d", true), ("a", true)])
+  expect pinned.tables().switch_count == 2 and pinned.tables().constant == 6 << 58
 }
 
 fn is_safe_for_floats(weight: Int, constant: Int) -> Bool {

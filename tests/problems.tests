@@ -2,6 +2,7 @@
 
 import scores { Score }
 import scores/conditions { all_on, implies, is_off, is_on }
+import scores/pairs { Tables }
 import scores/penalties { count }
 import scores/problems { Broken, Prepared, Problem, Report }
 import ./model { numbers, subsets }
@@ -109,6 +110,28 @@ test "a strict rule outweighs a priced one" {
     == [Report { ..unbroken(["a"], 0), total: 1000, broken: [broken] }]
 }
 
+fn just_a_constant(constant: Int) -> Tables {
+  Tables { switch_count: 0, constant, singles: [], pairs: [] }
+}
+
+test "a problem with nothing in it is prepared, and has a report" {
+  prepared = Problem().prepare()
+  expect prepared.tables() == just_a_constant(0)
+  expect "{prepared.report([])}" == "nothing is on\nobjective: 0\ntotal: 0\nstrict rules: kept"
+}
+
+test "a later objective replaces an earlier one, and so does its direction" {
+  var problem = problem_with(["a", "b"])
+  problem.maximize(weighing([2, 3]))
+  problem.minimize(weighing([2, -3]))
+  expect problem.prepare().tables() == just_a_constant(-3)
+  expect problem.prepare().report([]) == unbroken(["b"], -3)
+
+  problem.maximize(weighing([2, 3]))
+  expect problem.prepare().tables() == just_a_constant(-5)
+  expect problem.prepare().report([]) == unbroken(["a", "b"], 5)
+}
+
 pub fn evident() -> Problem {
   var problem = problem_with(["a", "b", "spare"])
   problem.minimize(weighing([2, -3]))
@@ -140,6 +163,16 @@ test "a strict rule that plainly can't be kept doesn't pull the answer toward it
   problem.add_rule("out of reach", :at_least(weighing([100]), 101))
   expect problem.prepare().tables() == evident().prepare().tables()
   expect problem.prepare().report([]).broken == [Broken { rule: "out of reach", miss: 101 }]
+}
+
+test "a priced rule that can't be kept does pull the answer toward it" {
+  var problem = problem_with(["a"])
+  problem.minimize(weighing([2]))
+  problem.add_rule("near", :at_least(weighing([100]), 101), price: 1)
+  prepared = problem.prepare()
+  expect prepared.tables() == just_a_constant(3)
+  expect prepared.report([])
+    == Report { ..unbroken(["a"], 2), total: 3, broken: [Broken { rule: "near", miss: 1 }] }
 }
 
 test "an objective at the limit is prepared, if no rule has to outweigh it" {

@@ -99,6 +99,18 @@ test "a helper never gets the number of one of the caller's switches" {
   expect reduce(score, 1 << 56) fails :no_numbers_left
 }
 
+test "a count that's too low is refused in words that name the switch" {
+  words = "{reduce(Score.of([term(-1, [0, 1, 2])]), 2).score}" catch e { "{e}" }
+  expect words == "the score uses switch 2, which isn't below the switch count"
+}
+
+test "helpers are added to a setting and taken from an answer, whatever its order or repeats" {
+  reduction = reduce(Score.of([term(-1, [0, 1, 2])]), 3)
+  expect reduction.helpers is [Helper { switch: 3, first: 0, second: 1, .. }]
+  expect reduction.with_helpers([1, 0, 0, 9]) == [0, 1, 3]
+  expect reduction.without_helpers([3, 1, 1, 0]) == [0, 1]
+}
+
 test "penalties that don't fit are refused" {
   expect reduce(Score.of([term(each(1 << 60, Int.max_value()), [0, 1, 2])]), 3) fails TooLarge {}
 }

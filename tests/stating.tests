@@ -59,6 +59,14 @@ test "a rule and a switch may share a name" {
   expect problem.add_switch("r") == 2
 }
 
+test "names are compared exactly, and a space isn't an empty one" {
+  var problem = Problem()
+  for at, name in ["a", "A", " a", " "] { expect problem.add_switch(name) == at }
+  prepared = problem.prepare()
+  expect prepared.pin(" a", true).report([]).on == [" a"]
+  expect prepared.pin("a ", true) fails :no_such_switch("a ")
+}
+
 test "a refusal prints with its culprit" {
   expect "{ProblemError.repeated_switch("a")}" == `there's already a switch named "a"`
   expect "{ProblemError.repeated_rule("r")}" == `there's already a rule named "r"`
@@ -72,4 +80,10 @@ test "a refusal prints with its culprit" {
     == `the rule "early" uses switch 2, which hasn't been added`
   expect "{ProblemError.unknown_switch_in_objective(2)}"
     == "the objective uses switch 2, which hasn't been added"
+}
+
+test "a refusal with no culprit says what's wrong" {
+  expect "{ProblemError.empty_switch_name}" == "a switch's name is empty"
+  expect "{ProblemError.empty_rule_name}" == "a rule's name is empty"
+  expect "{ProblemError.too_large}" == "the problem as a whole is too large for 64 bits"
 }
