@@ -1,5 +1,5 @@
-import ../tests/model { few, plain_value, random_terms, settings, term }
-import ../tests/optimizer { best_answers, has_no_gaps }
+import ../tests/helpers/model { few, plain_value, random_terms, settings, term }
+import ../tests/helpers/optimizer { best_answers, has_no_gaps }
 
 test "gaps and fixed switches leave the tables, and a helper comes last" {
   score =

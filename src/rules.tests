@@ -1,7 +1,7 @@
 import ../conditions { constant }
 import ../scores { Term }
-import ../tests/model { SmallTerm, SmallWeight, few, numbers, plain_value, settings, subsets }
-import ../tests/model { term, terms_of }
+import ../tests/helpers/model { SmallTerm, SmallWeight, few, numbers, plain_value, settings }
+import ../tests/helpers/model { subsets, term, terms_of }
 
 type Comparison = at_most | at_least | exactly
 type ShortScore = List<SmallTerm> where it.size <= 4

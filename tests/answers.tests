@@ -2,9 +2,8 @@
 
 import scores/conditions { all_on }
 import scores/problems { Prepared }
-import ./pins { within_budget }
-import ./problems as worked { unbroken }
-import ./stating { problem_with, weighing }
+import ./helpers/examples { problem_with, weighing, within_budget }
+import ./helpers/reading { unbroken }
 
 fn outcome(prepared: Prepared, answer: [Int]) -> Text {
   report = prepared.report(answer) catch e { return "{e}" }

@@ -1,5 +1,5 @@
 import scores { Score, TooLarge }
-import ./model { SmallTerm, SmallWeight, plain_value, settings, term, terms_of }
+import ./helpers/model { SmallTerm, SmallWeight, plain_value, settings, term, terms_of }
 
 test "arithmetic on scores is arithmetic on their values" (
   left: List<SmallTerm>,

@@ -3,10 +3,10 @@
 
 import scores { Score }
 import scores/problems { ProblemError }
-import ./logic { Formula, Joint, condition_of, is_true }
-import ./model { FewSwitch, settings, term }
-import ./stating { problem_with }
-import ./wide { WideWeight, terms_for, terms_that_fit }
+import ./helpers/examples { problem_with }
+import ./helpers/formulas { Formula, Joint, condition_of, is_true }
+import ./helpers/model { FewSwitch, settings, term }
+import ./helpers/wide { WideWeight, terms_for, terms_that_fit }
 
 data PairRule { joint: Joint, first: FewSwitch, second: FewSwitch, price: WideWeight? }
 type PairRules = List<PairRule> where it.size <= 3

@@ -1,7 +1,8 @@
 import scores { Score, Term }
 import scores/fixing { fix_evident }
-import ./model { SmallTerm, few, numbers, plain_value, random_terms, settings, term, terms_of }
-import ./wide { WideTerm, terms_that_fit, wide_terms }
+import ./helpers/model { SmallTerm, few, numbers, plain_value, random_terms, settings, term }
+import ./helpers/model { terms_of }
+import ./helpers/wide { WideTerm, terms_that_fit, wide_terms }
 
 fn check_fixing(terms: [Term], switch_count: Size) {
   score = Score.of(terms)

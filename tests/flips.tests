@@ -1,5 +1,5 @@
 import scores { Score }
-import ./model { SmallTerm, few, plain_value, settings, term, terms_of, with_switch }
+import ./helpers/model { SmallTerm, few, plain_value, settings, term, terms_of, with_switch }
 
 test "a flip's effect is the score after it minus the score before" (small: List<SmallTerm>) {
   terms = terms_of(small)

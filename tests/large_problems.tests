@@ -4,8 +4,8 @@ import scores { Score }
 import scores/conditions { differ, implies, is_off, is_on }
 import scores/penalties { count }
 import scores/problems { Broken, Demand, Prepared, Problem }
-import ./model { numbers }
-import ./stating { problem_with, weighing }
+import ./helpers/examples { problem_with, weighing }
+import ./helpers/model { numbers }
 
 // A problem whose first rule is as light as a strict rule can be.
 fn innocent() -> Problem {

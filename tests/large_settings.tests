@@ -5,7 +5,7 @@ import random
 import scores { Switch }
 import scores/conditions { all_on, implies, is_on }
 import scores/penalties { count }
-import ./model { numbers }
+import ./helpers/model { numbers }
 
 const length = 150_000
 

@@ -2,10 +2,19 @@
 
 import scores { Score, Switch, Term }
 import scores/penalties { at_least, at_most, equal_to, strict_weight }
-import ./logic { Formula, condition_of, is_true }
-import ./model { FewSwitch, SmallTerm, SmallWeight, few, settings, term, terms_of, with_switch }
-import ./wide { WideTerm, WideWeight, nearest_int, outcome, square, terms_for, terms_that_fit }
-import ./wide { wide_terms, wide_value }
+import ./helpers/formulas { Formula, condition_of, is_true }
+import ./helpers/model { FewSwitch, SmallTerm, SmallWeight, few, settings, term, terms_of }
+import ./helpers/model { with_switch }
+import ./helpers/wide { WideTerm, WideWeight, nearest_int, outcome, square, terms_for }
+import ./helpers/wide { terms_that_fit, wide_terms, wide_value }
+
+test "the model finds terms from values, and refuses those that are too large" {
+  most = Int.max_value()
+  expect terms_for(on => if on.has(1) { 0 } else { 3 }) == [term(3, []), term(-3, [1])]
+  expect terms_for(on => if on.has(1) { most } else { 0 }) == [term(most, [1])]
+  expect terms_for(on => if on.has(1) { 0 } else { most / 2 + 1 }) is none
+  expect terms_for(_ => Int.min_value()) is none
+}
 
 test "terms are refused only if their sum doesn't fit" (wide: List<WideTerm>) {
   terms = wide_terms(wide)

@@ -1,6 +1,7 @@
 import scores { Score, Switch, TooLarge }
 import scores/penalties { at_least, at_most, count }
-import ./model { SmallTerm, SmallWeight, few, numbers, plain_value, settings, subsets, terms_of }
+import ./helpers/model { SmallTerm, SmallWeight, few, numbers, plain_value, settings, subsets }
+import ./helpers/model { terms_of }
 
 type ShortScore = List<SmallTerm> where it.size <= 6
 

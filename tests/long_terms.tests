@@ -4,7 +4,7 @@
 import scores { Score, Term }
 import scores/conditions { all_of, all_on, both, is_off, is_on }
 import scores/fixing { fix_evident }
-import ./model { numbers, term }
+import ./helpers/model { numbers, term }
 
 test "a bonus for having a great many switches on fixes them all" {
   switches = numbers(0, 100_000)

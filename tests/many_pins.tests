@@ -1,11 +1,9 @@
 // Pins a list of switches at once.
 
 import scores/problems { Broken, Prepared, Problem, Report }
-import ./model { numbers }
-import ./pins { light_hike }
-import ./problem_model { unfixed_names }
-import ./problems as worked { best_reports, unbroken }
-import ./stating { weighing }
+import ./helpers/examples { light_hike, weighing }
+import ./helpers/model { numbers }
+import ./helpers/reading { best_reports, unbroken, unfixed_names }
 
 test "a list of pins gives the tables of the same pins one by one, and a repeat counts once" {
   prepared = light_hike()

@@ -1,23 +1,10 @@
 // Worked problems in which switches are pinned after they're prepared.
 
 import scores/conditions { all_on }
-import scores/problems { Broken, Prepared, Problem, Report }
-import ./model { numbers, subsets }
-import ./optimizer { best_answers }
-import ./problem_model { unfixed_names }
-import ./problems as worked { best_reports, evident, hike, kilos, unbroken }
-import ./stating { problem_with, weighing }
-
-fn all_reports(prepared: Prepared) -> List<Report> {
-  subsets(numbers(0, prepared.tables().switch_count)).map(answer => prepared.report(answer))
-}
-
-pub fn within_budget(limit: Int) -> Problem {
-  var problem = problem_with(["a", "b", "c"])
-  problem.maximize(weighing([4, 6, 5]))
-  problem.add_rule("budget", :at_most(weighing([3000, 5000, 4000]), limit))
-  problem
-}
+import scores/problems { Broken, Prepared, Report }
+import ./helpers/examples { evident, light_hike, problem_with, weighing, within_budget }
+import ./helpers/optimizer { best_answers }
+import ./helpers/reading { all_reports, best_reports, unbroken, unfixed_names }
 
 test "a switch that's pinned on leaves the tables, and is in every report" {
   pinned = within_budget(7500).prepare().pin("b", true)
@@ -36,12 +23,6 @@ test "pinning leaves the prepared problem as it was, so another switch can be pi
   pinned = prepared.pin("a", false)
   expect all_reports(pinned).all(report => not report.on.has("a"))
   expect best_reports(pinned) == [unbroken(["b"], 6)]
-}
-
-pub fn light_hike() -> Prepared {
-  var problem = hike()
-  problem.add_rule("light", :at_most(kilos(), 6), price: 1)
-  problem.prepare()
 }
 
 fn hike_with_tent() -> Prepared { light_hike().pin("tent", true) }

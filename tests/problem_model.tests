@@ -4,10 +4,11 @@
 import random
 import scores { Score, Switch, Term }
 import scores/problems { Broken, Demand, Prepared, Problem, Report }
-import ./logic { Formula, Joint, condition_of, is_true }
-import ./model { numbers, plain_value, random_terms, settings, term }
-import ./optimizer { best_answers, has_no_gaps }
-import ./stating { problem_with }
+import ./helpers/examples { problem_with }
+import ./helpers/formulas { Formula, Joint, condition_of, is_true }
+import ./helpers/model { numbers, plain_value, random_terms, settings, term }
+import ./helpers/optimizer { best_answers, has_no_gaps }
+import ./helpers/reading { unfixed_names }
 
 const names: [Str; 4] = ["d", "b", "c", "a"]
 
@@ -93,10 +94,6 @@ fn random_problem(seed: u64) -> Plain {
 
 fn setting_of(report: Report) -> List<Switch> {
   numbers(0, 4).filter(switch => report.on.has(names[switch]))
-}
-
-pub fn unfixed_names(prepared: Prepared) -> List<Text> {
-  numbers(0, prepared.tables().switch_count).filter_map(switch => prepared.name_of(switch))
 }
 
 test "every best answer keeps the strict rules, and has the best total" (seed: u64) {

@@ -1,36 +1,13 @@
 // Worked problems, from stating one to the reports on its answers.
 
-import scores { Score }
-import scores/conditions { all_on, implies, is_off, is_on }
+import scores/conditions { is_off, is_on }
 import scores/pairs { Tables }
 import scores/penalties { count }
 import scores/problems { Broken, Prepared, Problem, Report }
-import ./model { numbers, subsets }
-import ./optimizer { best_answers }
-import ./stating { problem_with, weighing }
-
-// The different reports that the best answers get.
-pub fn best_reports(prepared: Prepared) -> List<Report> {
-  var reports = List<Report>()
-  for answer in best_answers(prepared.tables()).0 { reports.push_unique(prepared.report(answer)) }
-  reports
-}
-
-pub fn unbroken(on: List<Text>, objective: Int) -> Report {
-  Report { on, objective, total: objective, keeps_strict_rules: true, broken: [] }
-}
-
-pub fn hike() -> Problem {
-  var problem = problem_with(["tent", "hammock", "stove", "fuel", "coffee", "chair"])
-  problem.add_rule("shelter", :exactly(count([0, 1]), 1))
-  problem.add_rule("burner", :holds(implies(is_on(2), is_on(3))))
-  problem.add_rule("load", :at_most(kilos(), 8))
-  _ = problem.add_switch("map")
-  problem.maximize(weighing([9, 5, 3, 0, 1, 6, 2]).plus(all_on([2, 3, 4]).worth(7)))
-  problem
-}
-
-pub fn kilos() -> Score { weighing([4, 1, 2, 1, 1, 3]) }
+import ./helpers/examples { evident, hike, kilos, problem_with, weighing, within_budget }
+import ./helpers/model { numbers, subsets }
+import ./helpers/optimizer { best_answers }
+import ./helpers/reading { best_reports, unbroken }
 
 const full_pack: List<Text> = ["hammock", "stove", "fuel", "coffee", "chair", "map"]
 
@@ -74,10 +51,7 @@ test "a budget in round thousands has the tables of one in small units" {
 }
 
 test "a report goes by the named switches, however the slack is set" {
-  var problem = problem_with(["a", "b", "c"])
-  problem.maximize(weighing([4, 6, 5]))
-  problem.add_rule("budget", :at_most(weighing([3000, 5000, 4000]), 7500))
-  prepared = problem.prepare()
+  prepared = within_budget(7500).prepare()
   expect [0, 1, 2].filter_map(switch => prepared.name_of(switch)) == ["a", "b", "c"]
   expect [-1, 3, 99].all(switch => prepared.name_of(switch) is none)
   expect best_reports(prepared) == [unbroken(["a", "c"], 9)]
@@ -130,12 +104,6 @@ test "a later objective replaces an earlier one, and so does its direction" {
   problem.maximize(weighing([2, 3]))
   expect problem.prepare().tables() == just_a_constant(-5)
   expect problem.prepare().report([]) == unbroken(["a", "b"], 5)
-}
-
-pub fn evident() -> Problem {
-  var problem = problem_with(["a", "b", "spare"])
-  problem.minimize(weighing([2, -3]))
-  problem
 }
 
 test "fixed and idle switches aren't in the tables, and an answer can't name them" {

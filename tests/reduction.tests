@@ -1,8 +1,8 @@
 import scores { Score, Switch, Term, TooLarge }
 import scores/pairs { Helper, Pair, Single, Tables, reduce }
-import ./model { SmallTerm, few, numbers, plain_value, random_terms, settings, subsets }
-import ./model { term, terms_of }
-import ./wide { WideTerm, terms_that_fit, wide_terms }
+import ./helpers/model { SmallTerm, few, numbers, plain_value, random_terms, settings, subsets }
+import ./helpers/model { term, terms_of }
+import ./helpers/wide { WideTerm, terms_that_fit, wide_terms }
 
 // Tries every setting of the switches and the helpers.
 fn check_reduction(terms: [Term]) {

@@ -1,7 +1,7 @@
 import scores { Bounds, Score, Switch, TooLarge }
 import scores/penalties { at_most_one, equal_to, exactly, exactly_one, strict_weight, unless }
-import ./logic { Formula, condition_of, is_true }
-import ./model { FewSwitch, SmallTerm, SmallWeight, plain_value, settings, term, terms_of }
+import ./helpers/formulas { Formula, condition_of, is_true }
+import ./helpers/model { FewSwitch, SmallTerm, SmallWeight, plain_value, settings, term, terms_of }
 
 test "a counting rule charges for just the settings that break it" (
   listed: List<FewSwitch>,

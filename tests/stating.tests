@@ -1,18 +1,7 @@
 import scores { Score }
 import scores/conditions { is_off, is_on }
 import scores/problems { Demand, Problem, ProblemError }
-import ./model { numbers }
-
-pub fn problem_with(names: [Str]) -> Problem {
-  var problem = Problem()
-  for name in names { _ = problem.add_switch(name) }
-  problem
-}
-
-// The amount in which switch 0 has the first weight, switch 1 the second, and so on.
-pub fn weighing(weights: [Int]) -> Score {
-  Score.weighted(numbers(0, weights.size).map(switch => (switch, weights[switch])))
-}
+import ./helpers/examples { problem_with }
 
 fn small_problem() -> Problem {
   var problem = problem_with(["a", "b"])

@@ -1,7 +1,7 @@
 import scores { Score, Switch, TooLarge }
 import scores/conditions { differ, is_off, is_on }
-import ./logic { Formula, condition_of, is_true }
-import ./model { FewSwitch, SmallTerm, plain_value, settings, term, terms_of, with_switch }
+import ./helpers/formulas { Formula, condition_of, is_true }
+import ./helpers/model { FewSwitch, SmallTerm, plain_value, settings, term, terms_of, with_switch }
 
 test "a replaced switch counts as on when its condition holds" (
   small: List<SmallTerm>,

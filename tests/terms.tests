@@ -1,5 +1,5 @@
 import scores { Score, Term, TooLarge }
-import ./model { SmallTerm, few, plain_value, settings, term, terms_of }
+import ./helpers/model { SmallTerm, few, plain_value, settings, term, terms_of }
 
 test "a score has the value of the terms that it was made from" (small: List<SmallTerm>) {
   terms = terms_of(small)

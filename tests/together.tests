@@ -2,7 +2,7 @@ import scores { Score, Term }
 import scores/fixing { fix_evident }
 import scores/pairs { reduce }
 import scores/penalties { at_most, count, strict_weight }
-import ./model { few, numbers, plain_value, random_terms, settings, term }
+import ./helpers/model { few, numbers, plain_value, random_terms, settings, term }
 
 test "the best setting of a fixed and reduced score is the best that keeps the rule" (seed: u64) {
   terms = random_terms(seed, few, 10, 5)

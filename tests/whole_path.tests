@@ -5,10 +5,10 @@ import random
 import scores { Score, Switch, Term }
 import scores/fixing { fix_evident }
 import scores/pairs { Tables, reduce }
-import scores/penalties { at_least, at_most, at_most_one, equal_to, exactly_one }
-import scores/penalties { strict_weight, unless }
-import ./logic { Formula, condition_of, is_true }
-import ./model { few, numbers, plain_value, random_terms, settings, subsets, term }
+import scores/penalties { at_least, at_most, at_most_one, equal_to, exactly_one, strict_weight }
+import scores/penalties { unless }
+import ./helpers/formulas { Formula, condition_of, is_true }
+import ./helpers/model { few, numbers, plain_value, random_terms, settings, subsets, term }
 
 type Rule =
   | upper(List<Term>, Int)

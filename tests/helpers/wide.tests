@@ -78,11 +78,3 @@ pub fn square(number: i128) -> i128 {
   size = min(number.abs(), 1 << 40)
   size * size
 }
-
-test "the model finds terms from values, and refuses those that are too large" {
-  most = Int.max_value()
-  expect terms_for(on => if on.has(1) { 0 } else { 3 }) == [term(3, []), term(-3, [1])]
-  expect terms_for(on => if on.has(1) { most } else { 0 }) == [term(most, [1])]
-  expect terms_for(on => if on.has(1) { 0 } else { most / 2 + 1 }) is none
-  expect terms_for(_ => Int.min_value()) is none
-}
