@@ -1,44 +1,23 @@
-import ../conditions { constant }
 import ../scores { Term }
-import ../tests/helpers/model { SmallTerm, SmallWeight, few, numbers, plain_value, settings }
-import ../tests/helpers/model { subsets, term, terms_of }
+import ../tests/helpers/demands { PlainDemand, demand_of, plain_miss }
+import ../tests/helpers/model { ShortScore, SmallWeight, few, settings, term, terms_of }
+import ../tests/helpers/optimizer { least_over_slack }
 
 type Comparison = at_most | at_least | exactly
-type ShortScore = List<SmallTerm> where it.size <= 4
 type Factor = Int where 1 <= it <= 1_000_000_000_000
 
-fn rule(comparison: Comparison, terms: [Term], number: Int, price: Price? = none) -> Rule {
-  amount = Score.of(terms)
-  demand: Demand = match comparison {
+fn Comparison.between(self, amount: [Term], number: Int) -> PlainDemand {
+  match self {
     :at_most => :at_most(amount, number)
     :at_least => :at_least(amount, number)
     :exactly => :exactly(amount, number)
   }
-
-  Rule { name: "rule", demand, price }
 }
 
-fn plain_miss(comparison: Comparison, amount: Int, number: Int) -> Int {
-  is_kept = match comparison {
-    :at_most => amount <= number
-    :at_least => amount >= number
-    :exactly => amount == number
-  }
-
-  if is_kept { 0 } else { (amount - number).abs() }
-}
-
-fn penalty_of(rule: Rule) -> (Score, Size) {
+fn penalty_of(demand: PlainDemand, price: Price? = none) -> (Score, Size) {
   var switch_count: Size = few
-  penalty = rule.penalty(edit switch_count)
+  penalty = Rule { name: "rule", demand: demand_of(demand), price }.penalty(edit switch_count)
   (penalty, switch_count)
-}
-
-// The least that each setting can be charged, by the best choice of slack.
-fn least_costs(rule: Rule) -> List<Int?> {
-  (penalty, switch_count) = penalty_of(rule)
-  slack = subsets(numbers(few, switch_count))
-  settings().map(on => slack.map(choice => penalty.value(on + choice)).min())
 }
 
 fn scaled(terms: [Term], factor: Int) -> List<Term> {
@@ -50,19 +29,19 @@ test "a priced rule charges its price times the square of its miss, in the user'
   small: ShortScore,
   number: SmallWeight,
 ) {
-  terms = scaled(terms_of(small), 2)
-  costs = least_costs(rule(comparison, terms, number, price: 7))
-  for at, on in settings() {
-    expect costs[at] == 7 * plain_miss(comparison, plain_value(terms, on), number).pow(2)
+  demand = comparison.between(scaled(terms_of(small), 2), number)
+  (penalty, switch_count) = penalty_of(demand, price: 7)
+  for on in settings() {
+    expect least_over_slack(penalty, on, switch_count) == 7 * plain_miss(demand, on).pow(2)
   }
 }
 
 test "a strict rule is obeyed exactly, even if its number falls between whole units" {
-  comparison = each(Comparison.all)
-  number = each(-12..=19)
   terms = [term(1, []), term(6, [0]), term(-9, [1]), term(3, [2]), term(6, [2, 3])]
-  is_kept = settings().map(on => plain_miss(comparison, plain_value(terms, on), number) == 0)
-  is_free = least_costs(rule(comparison, terms, number)).map(cost => cost == 0)
+  demand = each(Comparison.all).between(terms, each(-12..=19))
+  (penalty, switch_count) = penalty_of(demand)
+  is_kept = settings().map(on => plain_miss(demand, on) == 0)
+  is_free = settings().map(on => least_over_slack(penalty, on, switch_count) == 0)
   expect is_free == is_kept or not is_kept.has(true)
 }
 
@@ -73,17 +52,16 @@ test "a strict rule's penalty is the same in any units" (
   factor: Factor,
 ) {
   terms = terms_of(small)
-  expect penalty_of(rule(comparison, scaled(terms, factor), number * factor))
-    == penalty_of(rule(comparison, terms, number))
+  expect penalty_of(comparison.between(scaled(terms, factor), number * factor))
+    == penalty_of(comparison.between(terms, number))
 }
 
 test "a strict rule that's always or never kept costs nothing, however far off its number is" {
   terms = [term(each(-(1 << 62), 1 << 62), []), term(4_000_000_001, [0]), term(4_000_000_000, [1])]
-  far = rule(each(Comparison.all), terms, each(Int.min_value(), 0, Int.max_value()))
+  far = each(Comparison.all).between(terms, each(Int.min_value(), 0, Int.max_value()))
   expect penalty_of(far) == (Score.zero(), few)
 }
 
 test "so does a strict condition that's always or never true" {
-  fixed = Rule { name: "rule", demand: :holds(constant(each(true, false))), price: none }
-  expect penalty_of(fixed) == (Score.zero(), few)
+  expect penalty_of(:holds(:fixed(each(true, false)))) == (Score.zero(), few)
 }

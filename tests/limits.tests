@@ -1,13 +1,7 @@
-import scores { Score, Switch, TooLarge }
+import scores { Score, TooLarge }
 import scores/penalties { at_least, at_most, count }
-import ./helpers/model { SmallTerm, SmallWeight, few, numbers, plain_value, settings, subsets }
-import ./helpers/model { terms_of }
-
-type ShortScore = List<SmallTerm> where it.size <= 6
-
-fn least_over_slack(penalty: Score, on: [Switch], switch_count: Size) -> Int? {
-  subsets(numbers(few, switch_count)).map(slack => penalty.value(on + slack)).min()
-}
+import ./helpers/model { ShortScore, SmallWeight, few, numbers, plain_value, settings, terms_of }
+import ./helpers/optimizer { least_over_slack }
 
 test "with its slack set best, a limit charges the square of the excess" (
   small: ShortScore,

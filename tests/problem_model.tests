@@ -3,32 +3,18 @@
 
 import random
 import scores { Score, Switch, Term }
-import scores/problems { Broken, Demand, Prepared, Problem, Report }
+import scores/problems { Broken, Prepared, Problem, Report }
+import ./helpers/demands { PlainDemand, demand_of, plain_miss }
 import ./helpers/examples { problem_with }
-import ./helpers/formulas { Formula, Joint, condition_of, is_true }
+import ./helpers/formulas { Joint }
 import ./helpers/model { numbers, plain_value, random_terms, settings, term }
 import ./helpers/optimizer { best_answers, has_no_gaps }
 import ./helpers/reading { unfixed_names }
 
 const names: [Str; 4] = ["d", "b", "c", "a"]
 
-type PlainDemand =
-  | holds(Formula)
-  | at_most(List<Term>, Int)
-  | at_least(List<Term>, Int)
-  | exactly(List<Term>, Int)
-
 data PlainRule { name: Text, demand: PlainDemand, price: Int? }
 data Plain { objective: List<Term>, wants_highest: Bool, rules: List<PlainRule> }
-
-fn plain_miss(demand: PlainDemand, on: [Switch]) -> Int {
-  match demand {
-    :holds(formula) => if is_true(formula, on) { 0 } else { 1 }
-    :at_most(amount, limit) => max(plain_value(amount, on), limit) - limit
-    :at_least(amount, limit) => limit - min(plain_value(amount, on), limit)
-    :exactly(amount, target) => (target - plain_value(amount, on)).abs()
-  }
-}
 
 fn plain_report(plain: Plain, on: [Switch]) -> Report {
   objective = plain_value(plain.objective, on)
@@ -48,14 +34,7 @@ fn stated(plain: Plain) -> Problem {
   objective = Score.of(plain.objective)
   if plain.wants_highest { problem.maximize(objective) } else { problem.minimize(objective) }
   for rule in plain.rules {
-    demand: Demand = match rule.demand {
-      :holds(formula) => :holds(condition_of(formula))
-      :at_most(amount, limit) => :at_most(Score.of(amount), limit)
-      :at_least(amount, limit) => :at_least(Score.of(amount), limit)
-      :exactly(amount, target) => :exactly(Score.of(amount), target)
-    }
-
-    problem.add_rule(rule.name, demand, rule.price)
+    problem.add_rule(rule.name, demand_of(rule.demand), rule.price)
   }
 
   problem

@@ -1,5 +1,6 @@
-import scores { Score, Term, TooLarge }
+import scores { Score, TooLarge }
 import ./helpers/model { SmallTerm, few, plain_value, settings, term, terms_of }
+import ./helpers/wide { terms_for }
 
 test "a score has the value of the terms that it was made from" (small: List<SmallTerm>) {
   terms = terms_of(small)
@@ -7,22 +8,12 @@ test "a score has the value of the terms that it was made from" (small: List<Sma
   for on in settings() { expect score.value(on) == plain_value(terms, on) }
 }
 
-// Works out the terms from the values alone, one group at a time.
-fn terms_from_values(terms: [Term]) -> List<Term> {
-  var found = List<Term>()
-  for on in settings().sorted_by(on => (on.size, on[..])) {
-    missing = plain_value(terms, on) - plain_value(found, on)
-    if missing != 0 { found.push(term(missing, on)) }
-  }
-
-  found
-}
-
 test "a score's terms depend only on its values" (small: List<SmallTerm>) {
   terms = terms_of(small)
   score = Score.of(terms)
-  expect score.terms() == terms_from_values(terms)
-  expect score == Score.of(terms_from_values(terms).reversed())
+  from_values = terms_for(on => plain_value(terms, on)) else panic("small terms always fit")
+  expect score.terms() == from_values
+  expect score == Score.of(from_values.reversed())
 }
 
 test "a score lists just the switches that can affect it" (small: List<SmallTerm>) {

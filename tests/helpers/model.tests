@@ -10,6 +10,9 @@ pub type FewSwitch = Size where it < few
 pub type SmallWeight = Int where -9 <= it <= 9
 pub data SmallTerm { weight: SmallWeight, switches: List<FewSwitch> }
 
+// An amount that's small enough to try every setting of a limit's slack.
+pub type ShortScore = List<SmallTerm> where it.size <= 6
+
 pub fn term(weight: Int, switches: [Switch]) -> Term { Term { weight, switches } }
 
 pub fn terms_of(small: [SmallTerm]) -> List<Term> {
