@@ -80,3 +80,15 @@ test "the largest weights can be fixed" {
   fixing = fix_evident(Score.of([term(1 - most, [0, 1]), term(-1, [])]))
   expect fixing.rest == Score.constant(-most)
 }
+
+test "a long chain is fixed, though each link waits for the next" {
+  length = 20_000
+  var terms: List<Term> = [term(-9, [length])]
+  for switch in 0..length {
+    terms.extend([term(2, [switch]), term(-4, [switch, switch + 1])])
+  }
+
+  fixing = fix_evident(Score.of(terms))
+  expect fixing.complete([]) == numbers(0, length + 1)
+  expect fixing.rest == Score.constant(-9 - 2 * length)
+}

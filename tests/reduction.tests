@@ -44,6 +44,16 @@ test "terms that are longer than the search for pairs are reduced too" (seed: u6
   }
 }
 
+test "a large score keeps its value when it's reduced" {
+  score = Score.of(random_terms(1, 200, 10_000, 6))
+  reduction = reduce(score, 200)
+  on = numbers(0, 200).filter(switch => switch % 5 != 0)
+  best = reduction.with_helpers(on)
+  expect reduction.score.degree() == 2 and reduction.score.value(best) == score.value(on)
+  effects = reduction.score.flip_effects(best)
+  expect reduction.helpers.all(helper => effects[helper.switch] > 0)
+}
+
 // Counts every pair afresh for each helper. Returns the pairs in the order that they're replaced.
 fn plain_pairs(terms: [Term], switch_count: Size) -> List<(Switch, Switch)> {
   var groups = terms.map(each => each.switches), chosen = List<(Switch, Switch)>()
