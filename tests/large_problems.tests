@@ -1,10 +1,10 @@
 // Problems whose numbers are near the limits, or that have many rules.
 
 import scores { Score }
-import scores/conditions { differ, implies, is_off, is_on }
+import scores/conditions { differ, is_off, is_on }
 import scores/penalties { count }
-import scores/problems { Broken, Demand, Prepared, Problem }
-import ./helpers/examples { problem_with, weighing }
+import scores/problems { Demand, Problem }
+import ./helpers/examples { odd_of_three, problem_with, weighing }
 import ./helpers/model { numbers }
 
 // A problem whose first rule is as light as a strict rule can be.
@@ -15,7 +15,7 @@ fn innocent() -> Problem {
 }
 
 // At a weight of 2^59 this fits, but not once it's reduced to pairs.
-fn parity() -> Demand { :holds(differ(is_on(0), differ(is_on(1), is_on(2)))) }
+fn parity() -> Demand { :holds(odd_of_three()) }
 
 test "a strict rule that's too large is named, even beside a large objective" {
   var problem = innocent()
@@ -80,57 +80,6 @@ test "a strict rule that's far from being kept is no error, until a miss doesn't
   problem.add_rule("too far", :at_least(Score.constant(-1), Int.max_value()))
   prepared = problem.prepare()
   expect prepared.report([]) fails :rule_too_large("too far")
-}
-
-test "a pin is no error, however far from being kept it leaves a strict rule" {
-  var problem = problem_with(["a", "b"])
-  problem.maximize(weighing([1, 1]))
-  problem.add_rule("budget", :at_most(weighing([1 << 61, 1 << 61]), 0))
-  report = problem.prepare().pin("a", true).pin("b", true).report([])
-  expect report.broken == [Broken { rule: "budget", miss: 1 << 62 }]
-}
-
-test "an objective at the limit can be pinned either way" {
-  var problem = problem_with(["a"])
-  problem.maximize(weighing([Int.max_value()]))
-  expect problem.prepare().pin("a", true).tables().constant == -Int.max_value()
-  expect problem.prepare().pin("a", false).tables().constant == 0
-}
-
-// Its long terms only matter once d is on.
-fn gated_parity() -> Prepared {
-  var problem = problem_with(["a", "b", "c", "d"])
-  gated = parity().amount().plus(Score.constant(6)).times(is_on(3).score)
-  problem.minimize(gated.scaled(1 << 58))
-  problem.prepare()
-}
-
-test "a pin is refused if it brings back terms that are too large to reduce" {
-  prepared = gated_parity()
-  expect prepared.pin("d", true) fails :too_large
-  expect prepared.pin("d", false).report([]).total == 0
-}
-
-test "a list of pins is too large only if its final tables are, and a bad name comes first" {
-  prepared = gated_parity()
-  expect prepared.pin_all([("d", true), ("a", false)]).tables()
-    == prepared.pin("a", false).pin("d", true).tables()
-  expect prepared.pin_all([("d", true)]) fails :too_large
-  expect prepared.pin_all([("d", true), ("e", true)]) fails :no_such_switch("e")
-}
-
-test "a pin that brings back a rule which is too large names it" {
-  var problem = problem_with(["a", "b", "c", "d"])
-  problem.minimize(weighing([0, 0, 0, 6 << 58]))
-  odd = differ(is_on(0), differ(is_on(1), is_on(2)))
-  problem.add_rule("odd", :holds(implies(is_on(3), odd)), price: 1 << 58)
-  prepared = problem.prepare()
-  expect prepared.tables().switch_count == 0
-  expect prepared.pin("d", true) fails :rule_too_large("odd")
-  expect prepared.pin_all([("d", true)]) fails :rule_too_large("odd")
-
-  pinned = prepared.pin_all([("d", true), ("a", true)])
-  expect pinned.tables().switch_count == 2 and pinned.tables().constant == 6 << 58
 }
 
 fn is_safe_for_floats(weight: Int, constant: Int) -> Bool {

@@ -48,14 +48,6 @@ test "a rule and a switch may share a name" {
   expect problem.add_switch("r") == 2
 }
 
-test "names are compared exactly, and a space isn't an empty one" {
-  var problem = Problem()
-  for at, name in ["a", "A", " a", " "] { expect problem.add_switch(name) == at }
-  prepared = problem.prepare()
-  expect prepared.pin(" a", true).report([]).on == [" a"]
-  expect prepared.pin("a ", true) fails :no_such_switch("a ")
-}
-
 test "a refusal prints with its culprit" {
   expect "{ProblemError.repeated_switch("a")}" == `there's already a switch named "a"`
   expect "{ProblemError.repeated_rule("r")}" == `there's already a rule named "r"`

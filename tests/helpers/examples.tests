@@ -1,7 +1,7 @@
 // Short ways to state a problem, and the worked problems that several files of tests start from.
 
 import scores { Score }
-import scores/conditions { all_on, implies, is_on }
+import scores/conditions { Condition, all_on, differ, implies, is_on }
 import scores/penalties { count }
 import scores/problems { Prepared, Problem }
 import ./model { numbers }
@@ -47,3 +47,5 @@ pub fn light_hike() -> Prepared {
   problem.add_rule("light", :at_most(kilos(), 6), price: 1)
   problem.prepare()
 }
+
+pub fn odd_of_three() -> Condition { differ(is_on(0), differ(is_on(1), is_on(2))) }
