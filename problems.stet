@@ -11,7 +11,7 @@ import ./scores { Score, Switch }
 import ./src/numbering { counted_by_values }
 import ./src/packing { Packed }
 import ./src/preparing { is_idle, solves }
-import ./src/pinning { is_given, pins_carry_over, solves_with_pins }
+import ./src/pinning { is_given, pins_carry_over }
 import ./src/reports { can_report, names_decide, report_on }
 import ./src/rules { Price, Rule, all_allow, are_counted, charges_at }
 
@@ -42,7 +42,7 @@ pub type Prepared {
   internal readonly packed: Packed,
 }
   claim @packed.obeys(@pins) and every switch, _ in @pins { switch < @problem.names.size }
-  claim solves_with_pins(@packed, @problem, @pins)
+  claim solves(@packed, @problem, @pins)
 
 // Why a call was refused. It then changed nothing.
 pub type ProblemError =
@@ -183,9 +183,7 @@ fn Problem.unknown_switch(self, score: Score) -> Switch? {
 // Weighs the strict rules, adds slack, fixes evident switches and reduces to pairs. Rules that
 // can't be kept aren't an error, so look at `keeps_strict_rules` in an answer's report.
 pub fn Problem.prepare(self) -> Prepared fails ProblemError {
-  claim if succeeds {
-    identical(result.problem, self) and result.pins.is_empty() and solves(result.packed, self)
-  }
+  claim if succeeds { identical(result.problem, self) and result.pins.is_empty() }
 
   Prepared { problem: self, packed: preparing.prepare(self) }
 }
@@ -194,26 +192,21 @@ pub fn Problem.prepare(self) -> Prepared fails ProblemError {
 // isn't in the tables. Those are numbered afresh, and take about as long as `prepare` to work out.
 // So for several pins, use `pin_all`. Pins that make the strict rules impossible aren't an error.
 pub fn Prepared.pin(self, name: Str, is_on: Bool) -> Prepared fails ProblemError {
-  claim if @problem.names.position(name) is some(switch) {
-    if @pins.get(switch) is some(earlier) {
-      if earlier == is_on {
-        succeeds and identical(result, self)
-      } else {
-        fails :pinned_the_other_way(name)
-      }
-    } else {
-      succeeds or fails :too_large | :rule_too_large(_)
-    }
+  // These are the claims of `pin_all`, for a list of one.
+  spec pin = (name, is_on)
+  claim if @can_pin(pin, []) {
+    succeeds or fails :too_large | :rule_too_large(_)
+  } else if @problem.names.has(name) {
+    fails :pinned_the_other_way(name)
   } else {
     fails :no_such_switch(name)
   }
 
-  // It's the same problem, with this pin and all the earlier ones.
   claim if succeeds {
-    identical(result.problem, @problem) and every switch, each in @problem.names.keys() {
-      result.pins.get(switch) == if each == name { is_on } else { @pins.get(switch) }
-    }
+    identical(result.problem, @problem) and @adds_pins([pin], result.pins)
   }
+
+  claim if @has_pin(pin) { succeeds and identical(result, self) }
 
   @pin_all([(name, is_on)])
 }

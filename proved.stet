@@ -8,7 +8,7 @@ import ./conditions { Condition }
 import ./fixing { fix_evident }
 import ./pairs { Tables, completed, is_best, reduce }
 import ./penalties { at_least, at_most, can_be_free, stays_below, strict_weight }
-import ./problems { Prepared, Problem, ProblemError, Report }
+import ./problems { Prepared, ProblemError, Report }
 import ./scores { NumberingError, Score, Switch, TooLarge, only_members_matter }
 import ./src/numbering { agree_below }
 import ./src/polynomial { same_value }
@@ -167,33 +167,10 @@ pub fn solve_within(
 // The tables that go to the optimizer, and the report on its answer.
 pub data Reported { tables: Tables, report: Report }
 
-// If the strict rules can all be kept, then the report on any best answer says that they are, no
-// setting that keeps them has a better total, and that total is the answer's value in the tables.
-pub fn solve_problem(problem: Problem, answer: [Switch]) -> Reported fails ProblemError {
-  claim if succeeds and is_best(result.tables, answer) {
-    every on: SpecSet<Switch> {
-      if problem.allows(on) {
-        result.report.keeps_strict_rules
-          and if problem.wants_highest {
-            problem.total_at(on) <= result.report.total == -result.tables.at(SpecSet.of(answer))
-          } else {
-            problem.total_at(on) >= result.report.total == result.tables.at(SpecSet.of(answer))
-          }
-      }
-    }
-  }
-
-  prepared = problem.prepare()
-  report = prepared.report(answer)
-
-  spec chosen = SpecSet.of(prepared.packed.unpack(answer).keys())
-  prove prepared.packed.stands_for(answer, chosen) and problem.is_named(chosen, report.on)
-  prove report.is_true_of(problem, chosen)
-  Reported { tables: prepared.tables(), report }
-}
-
-// The same goes for a prepared problem with any pins, among the settings that keep those too.
-pub fn solve_pinned(prepared: Prepared, answer: [Switch]) -> Reported fails ProblemError {
+// If the strict rules and any pins can all be kept, then the report on any best answer says that
+// the rules are, no setting that keeps them all has a better total, and that total is the answer's
+// value in the tables. `Problem.prepare` claims to give the caller's own problem, with no pins.
+pub fn solve_prepared(prepared: Prepared, answer: [Switch]) -> Reported fails ProblemError {
   spec problem = prepared.problem
   claim if succeeds and is_best(result.tables, answer) {
     every on: SpecSet<Switch> {

@@ -9,25 +9,6 @@ import ./preparing { solves }
 import ./rules { judged_alike }
 import ./substitution { overridden, respects }
 
-// If any setting keeps the pins and the strict rules, then a best answer keeps those rules, it
-// costs no more, and its cost is its value in the tables.
-pub spec fn solves_with_pins(packed: Packed, problem: Problem, pins: Map<Switch, Bool>) -> Bool {
-  every answer: List<Switch> {
-    every chosen: SpecSet<Switch> {
-      every on: SpecSet<Switch> {
-        if is_best(packed.tables, answer)
-            and packed.stands_for(answer, chosen)
-            and problem.allows(on)
-            and respects(on, pins) {
-          problem.allows(chosen)
-            and problem.cost_at(chosen) <= problem.cost_at(on)
-            and problem.cost_at(chosen) == packed.tables.at(SpecSet.of(answer))
-        }
-      }
-    }
-  }
-}
-
 // The rest judges any setting as the problem would, had it been changed to obey the pins.
 pub spec fn is_given(rest: Problem, problem: Problem, pins: Map<Switch, Bool>) -> Bool {
   every on: SpecSet<Switch> {
@@ -44,9 +25,9 @@ pub proof fn pins_carry_over(
   rest: Problem,
 ) {
   require is_given(rest, problem, pins),
-    solves(packed, rest),
+    solves(packed, rest, Map()),
     pinned.is_pinned_form_of(packed, pins)
-  claim solves_with_pins(pinned, problem, pins)
+  claim solves(pinned, problem, pins)
 
   prove every answer: List<Switch> {
     every chosen: SpecSet<Switch> {

@@ -7,9 +7,12 @@ import ../scores { NumberingError, Score, Switch, TooLarge }
 import ./numbering { agree_below }
 import ./packing { Packed, pack }
 import ./rules { Rule, all_allow, charges_at }
+import ./substitution { respects }
 
 pub fn prepare(problem: Problem) -> Packed fails ProblemError {
-  claim if succeeds { solves(result, problem) and leaves_out_idle(result, problem) }
+  claim if succeeds {
+    solves(result, problem, Map()) and leaves_out_idle(result, problem)
+  }
 
   pack_whole(problem) catch _ {
     name = culprit(problem) else fail :too_large
@@ -17,15 +20,16 @@ pub fn prepare(problem: Problem) -> Packed fails ProblemError {
   }
 }
 
-// If any setting keeps the strict rules, then so does a best answer, it costs no more, and its cost
-// is its value in the tables.
-pub spec fn solves(packed: Packed, problem: Problem) -> Bool {
+// If any setting keeps the pins and the strict rules, then a best answer keeps those rules, it
+// costs no more, and its cost is its value in the tables.
+pub spec fn solves(packed: Packed, problem: Problem, pins: Map<Switch, Bool>) -> Bool {
   every answer: List<Switch> {
     every chosen: SpecSet<Switch> {
       every on: SpecSet<Switch> {
         if is_best(packed.tables, answer)
             and packed.stands_for(answer, chosen)
-            and problem.allows(on) {
+            and problem.allows(on)
+            and respects(on, pins) {
           problem.allows(chosen)
             and problem.cost_at(chosen) <= problem.cost_at(on)
             and problem.cost_at(chosen) == packed.tables.at(SpecSet.of(answer))
@@ -55,7 +59,9 @@ spec fn ignores_idle(score: Score, problem: Problem) -> Bool {
 }
 
 fn pack_whole(problem: Problem) -> Packed fails TooLarge | NumberingError {
-  claim if succeeds { solves(result, problem) and leaves_out_idle(result, problem) }
+  claim if succeeds {
+    solves(result, problem, Map()) and leaves_out_idle(result, problem)
+  }
 
   score = whole_score(problem)
   packed = pack(score)
