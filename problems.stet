@@ -1,19 +1,22 @@
 // States a problem by name, prepares it for an outside optimizer, and reports on any answer.
+// The calls that refuse something fail with a `ProblemError`, which is in src/problem_errors.stet.
 
 pub module
 
 must not panic
 must terminate
 
-import ./pairs { Tables }
+part src/answers, src/pinning, src/problem_errors
+
+import ./pairs { Tables, is_best }
 import ./penalties { stays_below }
 import ./scores { Score, Switch }
-import ./src/numbering { counted_by_values }
+import ./src/numbering { agree_below, counted_by_values }
 import ./src/packing { Packed }
 import ./src/preparing { is_idle, solves }
-import ./src/pinning { is_given, pins_carry_over }
 import ./src/reports { can_report, names_decide, report_on }
-import ./src/rules { Price, Rule, all_allow, are_counted, charges_at }
+import ./src/rules { Price, Rule, all_allow, are_counted, charges_at, judged_alike }
+import ./src/substitution { overridden, respects }
 
 // What a rule asks for: `:holds(condition)`, `:at_most(amount, number)`,
 // `:at_least(amount, number)` or `:exactly(amount, number)`.
@@ -30,6 +33,7 @@ pub type Problem {
   internal readonly objective: Score = Score.zero(),
   internal readonly wants_highest: Bool = false,
   internal readonly rules: List<Rule> = [],
+  // Lets `add_rule` find a repeated name without going through all the earlier rules.
   rule_names: Set<Text> = Set(),
 }
   claim stays_below(@objective, @names.size) and are_counted(@rules, @names.size)
@@ -43,66 +47,6 @@ pub type Prepared {
 }
   claim @packed.obeys(@pins) and every switch, _ in @pins { switch < @problem.names.size }
   claim solves(@packed, @problem, @pins)
-
-// Why a call was refused. It then changed nothing.
-pub type ProblemError =
-  | empty_switch_name
-  | empty_rule_name
-  | repeated_switch(Text)
-  | repeated_rule(Text)
-  | price_below_one(Text)
-  | unknown_switch_in_objective(Switch)
-  | unknown_switch_in_rule(Text, Switch)
-  | rule_too_large(Text)
-  | too_large
-  | not_in_tables(Int)
-  | repeated_in_answer(Int)
-  | no_such_switch(Text)
-  | pinned_the_other_way(Text)
-
-pub ProblemError is Shown {
-  fn text(self) -> Text {
-    match self {
-      :empty_switch_name => "a switch's name is empty"
-      :empty_rule_name => "a rule's name is empty"
-      :repeated_switch(name) => "there's already a switch named \"{name}\""
-      :repeated_rule(name) => "there's already a rule named \"{name}\""
-      :price_below_one(name) => "the rule \"{name}\" has a price below 1"
-      :unknown_switch_in_objective(switch) => {
-        "the objective uses switch {switch}, which hasn't been added"
-      }
-      :unknown_switch_in_rule(name, switch) => {
-        "the rule \"{name}\" uses switch {switch}, which hasn't been added"
-      }
-      :rule_too_large(name) => "the rule \"{name}\" is too large for 64 bits"
-      :too_large => "the problem as a whole is too large for 64 bits"
-      :not_in_tables(number) => "the answer has switch {number}, which the tables don't"
-      :repeated_in_answer(number) => {
-        "the answer repeats {number}, but an answer lists the switches that are on, once each"
-      }
-      :no_such_switch(name) => "the prepared problem has no switch named \"{name}\""
-      :pinned_the_other_way(name) => "the switch \"{name}\" is already pinned the other way"
-    }
-  }
-}
-
-// For claims: the objective plus the charges, or minus them if the highest is wanted.
-pub spec fn Problem.total_at(self, on: SpecSet<Switch>) -> Int {
-  @objective.at(on) + if @wants_highest { -charges_at(@rules, on) } else { charges_at(@rules, on) }
-}
-
-// For claims: the total, negated if the highest is wanted, so that lower is better.
-pub spec fn Problem.cost_at(self, on: SpecSet<Switch>) -> Int {
-  if @wants_highest { -@total_at(on) } else { @total_at(on) }
-}
-
-// For claims: whether the setting keeps all the strict rules.
-pub spec fn Problem.allows(self, on: SpecSet<Switch>) -> Bool { all_allow(@rules, on) }
-
-// For claims: of the problem's switches, the setting has just those with these names.
-pub spec fn Problem.is_named(self, on: SpecSet<Switch>, names: [Text]) -> Bool {
-  every switch, name in @names.keys() { on.has(switch) == names.has(name) }
-}
 
 // Returns a problem with no switches and no rules, which asks for the lowest of the objective 0.
 pub fn Problem.new() -> Problem { Problem {} }
@@ -239,63 +183,8 @@ pub fn Prepared.pin_all(self, list: [(Str, Bool)]) -> Prepared fails ProblemErro
   // However many pins there are, the tables are worked out just once.
   claim preparing.prepare.calls.size <= 1
 
-  var pins = copy @pins, has_new = false
-  for at, (name, is_on) in list {
-    invariant @can_pin_all(list[..at]) and @adds_pins(list[..at], pins)
-    invariant every switch, _ in pins { switch < @problem.names.size }
-    invariant has_new == any done in list[..at] { not @has_pin(done) }
-
-    switch = @problem.names.position(name) else fail :no_such_switch(name)
-    if pins.get(switch) is some(earlier) {
-      if earlier != is_on { fail :pinned_the_other_way(name) }
-    } else {
-      pins[switch] = is_on
-      has_new = true
-    }
-  }
-
-  if not has_new { return self }
-
-  // Start from the problem and not from its tables, since a switch that was evident may not be now.
-  rest = @problem.given(pins)
-  packed = preparing.prepare(rest)
-  spec plain = packed
-  pinned = packed.with_pins(pins)
-  proof pins_carry_over(pinned, @problem, pins, plain, rest)
-  Prepared { problem: @problem, pins, packed: pinned }
-}
-
-// For claims: the switch with this name is already pinned this way.
-pub spec fn Prepared.has_pin(self, pin: (Str, Bool)) -> Bool {
-  @problem.names.position(pin.0) is some(switch) and @pins.get(switch) == pin.1
-}
-
-// For claims: the switch exists, and isn't pinned the other way, already or earlier in the list.
-pub spec fn Prepared.can_pin(self, pin: (Str, Bool), earlier: [(Str, Bool)]) -> Bool {
-  reversed = (pin.0, not pin.1)
-  @problem.names.has(pin.0) and not @has_pin(reversed) and not earlier.has(reversed)
-}
-
-pub spec fn Prepared.can_pin_all(self, list: [(Str, Bool)]) -> Bool {
-  every at, pin in list { @can_pin(pin, list[..at]) }
-}
-
-// For claims: the pins are just the earlier ones and those in the list.
-pub spec fn Prepared.adds_pins(self, list: [(Str, Bool)], pins: Map<Switch, Bool>) -> Bool {
-  every switch, name in @problem.names.keys() {
-    every is_on: Bool {
-      (pins.get(switch) == is_on) == (@pins.get(switch) == is_on or list.has((name[..], is_on)))
-    }
-  }
-}
-
-// Returns the problem with the pins put into its objective and its rules.
-fn Problem.given(self, pins: Map<Switch, Bool>) -> Problem {
-  claim identical(result.names, @names) and is_given(result, self, pins)
-  claim every switch, _ in pins { switch >= @names.size or is_idle(switch, result) }
-
-  rules = @rules.map(rule => Rule { ..rule, demand: rule.demand.given(pins) })
-  Problem { ..self, objective: @objective.given(pins), rules }
+  pins = @gather_pins(list) else return self
+  prepare_pinned(@problem, pins)
 }
 
 // Returns the tables to minimize, even if you want the highest. Their switches are your unfixed
@@ -353,13 +242,7 @@ pub fn Prepared.report(self, answer: [Int]) -> Report fails ProblemError {
     }
   }
 
-  for number in answer {
-    if number < 0 or number >= @packed.tables.switch_count { fail :not_in_tables(number) }
-  }
-
-  // A repeat is the sign of an answer in 0s and 1s, which would be read as the wrong switches.
-  if first_repeat(answer) is some(number) { fail :repeated_in_answer(number) }
-
+  check_answer(answer, @packed.tables.switch_count)
   chosen = @packed.unpack(answer)
   spec setting = SpecSet.of(chosen.keys())
   prove @packed.stands_for(answer, setting)
@@ -373,20 +256,20 @@ pub fn Prepared.report(self, answer: [Int]) -> Report fails ProblemError {
   report
 }
 
-// Returns the first number to come a second time.
-fn first_repeat(answer: [Int]) -> Int? {
-  var seen = Set<Int>()
-  for at, number in answer {
-    invariant not has_repeat(answer[..at])
-    invariant every each: Int { seen.has(each) == answer[..at].has(each) }
-
-    if not seen.add(number) { return number }
-  }
-
-  none
+// For claims: the objective plus the charges, or minus them if the highest is wanted.
+pub spec fn Problem.total_at(self, on: SpecSet<Switch>) -> Int {
+  @objective.at(on) + if @wants_highest { -charges_at(@rules, on) } else { charges_at(@rules, on) }
 }
 
-// For claims: some number is listed twice.
-pub spec fn has_repeat(answer: [Int]) -> Bool {
-  any at, number in answer { answer[..at].has(number) }
+// For claims: the total, negated if the highest is wanted, so that lower is better.
+pub spec fn Problem.cost_at(self, on: SpecSet<Switch>) -> Int {
+  if @wants_highest { -@total_at(on) } else { @total_at(on) }
+}
+
+// For claims: whether the setting keeps all the strict rules.
+pub spec fn Problem.allows(self, on: SpecSet<Switch>) -> Bool { all_allow(@rules, on) }
+
+// For claims: of the problem's switches, the setting has just those with these names.
+pub spec fn Problem.is_named(self, on: SpecSet<Switch>, names: [Text]) -> Bool {
+  every switch, name in @names.keys() { on.has(switch) == names.has(name) }
 }
