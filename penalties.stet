@@ -137,18 +137,7 @@ pub fn at_most_one(switches: [Switch]) -> Score fails TooLarge {
 // for a kept rule once they're set right, which an optimizer does as it minimizes the score.
 pub fn at_most(amount: Score, limit: Int, edit switch_count: Size) -> Score
     fails TooLarge | NumberingError {
-  claim if succeeds {
-    every on: SpecSet<Switch> {
-      result.at(on) >= if amount.at(on) <= limit { 0 } else { 1 }
-    }
-  }
-
-  claim if succeeds {
-    every on: SpecSet<Switch> {
-      if amount.at(on) <= limit { can_be_free(result, on, old switch_count) }
-    }
-  }
-
+  // With its slack set best, it costs the square of the excess, which is 0 for a kept limit.
   claim if succeeds {
     every on: SpecSet<Switch> {
       costs_at_best(result, on, old switch_count, square(max(amount.at(on) - limit, 0)))
@@ -177,39 +166,8 @@ pub fn at_most(amount: Score, limit: Int, edit switch_count: Size) -> Score
   padded = amount.gap_to(limit).plus(padding)
   proof constant_and_spread(padded.polynomial)
   penalty = equal_to(padded, 0)
-
   prove every on: SpecSet<Switch> { padding.at(on) == slack.slack_at(steps, on) }
-  prove every on: SpecSet<Switch> {
-    if amount.at(on) <= limit { can_be_free(penalty, on, switch_count) }
-  } by {
-    slack.fills_exactly(on, steps, switch_count, limit - amount.at(on))
-  }
-
-  prove every on: SpecSet<Switch> {
-    costs_at_best(penalty, on, switch_count, square(max(amount.at(on) - limit, 0)))
-  } by {
-    slack.fills_exactly(on, steps, switch_count, max(limit - amount.at(on), 0))
-    prove padding.at(on) >= 0
-  }
-
-  prove every a: SpecSet<Switch> {
-    every b: SpecSet<Switch> {
-      if agree_below(new_count, a, b) { penalty.at(a) == penalty.at(b) }
-    }
-  } by {
-    prove slack.slack_at(steps, a) == slack.slack_at(steps, b)
-  }
-
-  prove every switch: Switch {
-    every on: SpecSet<Switch> {
-      if switch < switch_count and amount.ignores(switch) {
-        penalty.at(on) == penalty.at(on.without(switch))
-      }
-    }
-  } by {
-    prove slack.slack_at(steps, on) == slack.slack_at(steps, on.without(switch))
-  }
-
+  proof padding_makes_a_limit(penalty, padded, amount, limit, steps, switch_count)
   switch_count = new_count
   penalty
 }
@@ -217,18 +175,6 @@ pub fn at_most(amount: Score, limit: Int, edit switch_count: Size) -> Score
 // Charges for an amount that's under the limit, with slack switches as `at_most` does.
 pub fn at_least(amount: Score, limit: Int, edit switch_count: Size) -> Score
     fails TooLarge | NumberingError {
-  claim if succeeds {
-    every on: SpecSet<Switch> {
-      result.at(on) >= if amount.at(on) >= limit { 0 } else { 1 }
-    }
-  }
-
-  claim if succeeds {
-    every on: SpecSet<Switch> {
-      if amount.at(on) >= limit { can_be_free(result, on, old switch_count) }
-    }
-  }
-
   claim if succeeds {
     every on: SpecSet<Switch> {
       costs_at_best(result, on, old switch_count, square(max(limit - amount.at(on), 0)))
@@ -276,13 +222,6 @@ pub spec fn charges_unless(cost: Int, is_kept: Bool) -> Bool {
   if is_kept { cost == 0 } else { cost >= 1 }
 }
 
-// Some setting of the slack switches, which start at `first_slack`, makes the penalty 0.
-pub spec fn can_be_free(penalty: Score, on: SpecSet<Switch>, first_slack: Int) -> Bool {
-  any filled: SpecSet<Switch> {
-    agree_below(first_slack, on, filled) and penalty.at(filled) == 0
-  }
-}
-
 // The penalty is no less than the cost, and some setting of the slack switches makes it just that.
 pub spec fn costs_at_best(
   penalty: Score,
@@ -315,6 +254,52 @@ pub spec fn has_room(amount: Score, limit: Int, switch_count: Int) -> Bool {
   stays_below(amount, switch_count)
     and switch_count + 63 <= number_limit
     and amount.distance_to(limit) + amount.spread() <= largest_root
+}
+
+// The slack can make up any shortfall from the limit, so the square of the padded gap only charges
+// for an excess.
+proof fn padding_makes_a_limit(
+  penalty: Score,
+  padded: Score,
+  amount: Score,
+  limit: Int,
+  steps: [slack.Step],
+  first_slack: Int,
+) {
+  require stays_below(amount, first_slack), slack.has_no_gaps(steps, first_slack)
+  require every on: SpecSet<Switch> {
+    limit - amount.at(on) <= slack.reach(steps)
+      and padded.at(on) == amount.at(on) - limit + slack.slack_at(steps, on)
+      and penalty.at(on) == square(padded.at(on))
+  }
+
+  claim every on: SpecSet<Switch> {
+    costs_at_best(penalty, on, first_slack, square(max(amount.at(on) - limit, 0)))
+  } by {
+    slack.fills_exactly(on, steps, first_slack, max(limit - amount.at(on), 0))
+    prove slack.slack_at(steps, on) >= 0
+  }
+
+  claim stays_below(penalty, first_slack + steps.size)
+  claim adds_only_slack(penalty, amount, first_slack)
+
+  prove every a: SpecSet<Switch> {
+    every b: SpecSet<Switch> {
+      if agree_below(first_slack + steps.size, a, b) { penalty.at(a) == penalty.at(b) }
+    }
+  } by {
+    prove slack.slack_at(steps, a) == slack.slack_at(steps, b)
+  }
+
+  prove every switch: Switch {
+    every on: SpecSet<Switch> {
+      if switch < first_slack and amount.ignores(switch) {
+        penalty.at(on) == penalty.at(on.without(switch))
+      }
+    }
+  } by {
+    prove slack.slack_at(steps, on) == slack.slack_at(steps, on.without(switch))
+  }
 }
 
 proof fn squares_keep_order(a: Int, b: Int) {

@@ -7,7 +7,7 @@ must terminate
 import ./conditions { Condition }
 import ./fixing { fix_evident }
 import ./pairs { Tables, completed, is_best, reduce }
-import ./penalties { at_least, at_most, can_be_free, stays_below, strict_weight }
+import ./penalties { at_least, at_most, costs_at_best, stays_below, strict_weight }
 import ./problems { Prepared, ProblemError, Report }
 import ./scores { NumberingError, Score, Switch, TooLarge, only_members_matter }
 import ./src/numbering { agree_below }
@@ -75,7 +75,7 @@ pub fn penalty_for(limits: [Limit], edit switch_count: Size) -> Score
 
     total.add(penalty)
     prove every on: SpecSet<Switch> {
-      if are_kept(limits[..at + 1], on) { can_be_free(total, on, first_slack) }
+      if are_kept(limits[..at + 1], on) { costs_at_best(total, on, first_slack, 0) }
     } by {
       free_together(total, earlier, penalty, limit, on, first_slack, next_slack)
     }
@@ -87,7 +87,7 @@ pub fn penalty_for(limits: [Limit], edit switch_count: Size) -> Score
 pub spec fn charges_for(penalty: Score, limits: [Limit], first_slack: Int) -> Bool {
   every on: SpecSet<Switch> {
     if are_kept(limits, on) {
-      penalty.at(on) >= 0 and can_be_free(penalty, on, first_slack)
+      costs_at_best(penalty, on, first_slack, 0)
     } else {
       penalty.at(on) >= 1
     }
@@ -104,18 +104,18 @@ proof fn free_together(
   first_slack: Int,
   next_slack: Int,
 ) {
-  require first_slack <= next_slack, can_be_free(earlier, on, first_slack), limit.is_kept(on)
+  require first_slack <= next_slack, costs_at_best(earlier, on, first_slack, 0), limit.is_kept(on)
   require stays_below(limit.amount, first_slack), stays_below(earlier, next_slack)
   require every other: SpecSet<Switch> { total.at(other) == earlier.at(other) + later.at(other) }
   require every other: SpecSet<Switch> {
-    if limit.is_kept(other) { can_be_free(later, other, next_slack) }
+    if limit.is_kept(other) { costs_at_best(later, other, next_slack, 0) }
   }
 
-  claim can_be_free(total, on, first_slack)
+  claim costs_at_best(total, on, first_slack, 0)
 
   prove every filled: SpecSet<Switch> {
     if agree_below(first_slack, on, filled) and earlier.at(filled) == 0 {
-      can_be_free(total, on, first_slack)
+      costs_at_best(total, on, first_slack, 0)
     }
   }
 }
@@ -154,7 +154,7 @@ pub fn solve_within(
       score.at(chosen) <= objective.at(on)
     }
   } by {
-    prove can_be_free(penalty, on, own_count)
+    prove costs_at_best(penalty, on, own_count, 0)
   }
 
   spec is_allowed = are_kept(limits, chosen) and others.at(chosen) == 0
