@@ -10,8 +10,8 @@ must terminate
 
 import ./conditions { Condition, is_on, opposite }
 import ./scores { NumberingError, Score, Switch, Term, TooLarge, is_too_large }
-import ./src/groups { group_of }
-import ./src/numbering { agree_below, check_count, depends_only_below, number_limit }
+import ./src/groups { agree_below, group_of }
+import ./src/numbering { check_count, number_limit }
 import ./src/polynomial { constant_and_spread, size_of }
 import ./src/slack
 
@@ -145,14 +145,14 @@ pub fn at_most(amount: Score, limit: Int, edit switch_count: Size) -> Score
   }
 
   claim if succeeds {
-    switch_count >= old switch_count and stays_below(result, switch_count)
+    switch_count >= old switch_count and result.depends_only_below(switch_count)
   }
 
   claim if succeeds { adds_only_slack(result, amount, old switch_count) }
   claim if fails { switch_count == old switch_count }
 
   claim if has_room(amount, limit, old switch_count) { succeeds }
-  claim if not stays_below(amount, old switch_count) { fails NumberingError }
+  claim if not amount.depends_only_below(old switch_count) { fails NumberingError }
 
   check_count(amount.polynomial, switch_count)
   bounds = amount.bounds()
@@ -182,14 +182,14 @@ pub fn at_least(amount: Score, limit: Int, edit switch_count: Size) -> Score
   }
 
   claim if succeeds {
-    switch_count >= old switch_count and stays_below(result, switch_count)
+    switch_count >= old switch_count and result.depends_only_below(switch_count)
   }
 
   claim if succeeds { adds_only_slack(result, amount, old switch_count) }
   claim if fails { switch_count == old switch_count }
 
   claim if has_room(amount, limit, old switch_count) { succeeds }
-  claim if not stays_below(amount, old switch_count) { fails NumberingError }
+  claim if not amount.depends_only_below(old switch_count) { fails NumberingError }
 
   // Any limit up to the lowest amount is always kept, and the least Int couldn't be negated.
   low = amount.bounds().low
@@ -236,11 +236,6 @@ pub spec fn costs_at_best(
 
 pub spec fn square(number: Int) -> Int { number * number }
 
-// The penalty doesn't depend on the switches that are numbered later, such as another's slack.
-pub spec fn stays_below(penalty: Score, switch_count: Int) -> Bool {
-  depends_only_below(penalty.polynomial, switch_count)
-}
-
 // Apart from its slack, the penalty has no switch that the amount lacks.
 pub spec fn adds_only_slack(penalty: Score, amount: Score, first_slack: Int) -> Bool {
   every switch: Switch {
@@ -251,7 +246,7 @@ pub spec fn adds_only_slack(penalty: Score, amount: Score, first_slack: Int) -> 
 // A limit is accepted if the amount's switches are counted, there are numbers left for the slack,
 // and the amount with its slack can't be too far from the limit.
 pub spec fn has_room(amount: Score, limit: Int, switch_count: Int) -> Bool {
-  stays_below(amount, switch_count)
+  amount.depends_only_below(switch_count)
     and switch_count + 63 <= number_limit
     and amount.distance_to(limit) + amount.spread() <= largest_root
 }
@@ -266,7 +261,7 @@ proof fn padding_makes_a_limit(
   steps: [slack.Step],
   first_slack: Int,
 ) {
-  require stays_below(amount, first_slack), slack.has_no_gaps(steps, first_slack)
+  require amount.depends_only_below(first_slack), slack.has_no_gaps(steps, first_slack)
   require every on: SpecSet<Switch> {
     limit - amount.at(on) <= slack.reach(steps)
       and padded.at(on) == amount.at(on) - limit + slack.slack_at(steps, on)
@@ -280,7 +275,7 @@ proof fn padding_makes_a_limit(
     prove slack.slack_at(steps, on) >= 0
   }
 
-  claim stays_below(penalty, first_slack + steps.size)
+  claim penalty.depends_only_below(first_slack + steps.size)
   claim adds_only_slack(penalty, amount, first_slack)
 
   prove every a: SpecSet<Switch> {

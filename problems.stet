@@ -9,13 +9,13 @@ must terminate
 part src/answers, src/pinning, src/problem_errors
 
 import ./pairs { Tables, is_best }
-import ./penalties { stays_below }
 import ./scores { Score, Switch }
-import ./src/numbering { agree_below, counted_by_values }
+import ./src/groups { agree_below }
+import ./src/numbering { below_by_terms_or_values }
 import ./src/packing { Packed }
 import ./src/preparing { is_idle, solves }
 import ./src/reports { can_report, names_decide, report_on }
-import ./src/rules { Price, Rule, all_allow, are_counted, charges_at, judged_alike }
+import ./src/rules { Price, Rule, all_allow, all_depend_only_below, charges_at, judged_alike }
 import ./src/substitution { overridden, respects }
 
 // What a rule asks for: `:holds(condition)`, `:at_most(amount, number)`,
@@ -36,7 +36,7 @@ pub type Problem {
   // Lets `add_rule` find a repeated name without going through all the earlier rules.
   rule_names: Set<Text> = Set(),
 }
-  claim stays_below(@objective, @names.size) and are_counted(@rules, @names.size)
+  claim @objective.depends_only_below(@names.size) and all_depend_only_below(@rules, @names.size)
   claim @rule_names.keys() == @rules.map(rule => rule.name)
 
 // A problem as it was when it was prepared, with its tables and the switches pinned since then.
@@ -70,7 +70,7 @@ pub fn Problem.add_switch(edit self, name: Str) -> Switch fails ProblemError {
 
 // Asks for the lowest of this objective, in place of any earlier one.
 pub fn Problem.minimize(edit self, objective: Score) fails ProblemError {
-  claim succeeds == stays_below(objective, @names.size)
+  claim succeeds == objective.depends_only_below(@names.size)
   claim if fails { identical(self, old self) }
   claim if succeeds {
     identical(self, Problem { ..old self, objective, wants_highest: false })
@@ -81,7 +81,7 @@ pub fn Problem.minimize(edit self, objective: Score) fails ProblemError {
 
 // Asks for the highest of this objective, in place of any earlier one.
 pub fn Problem.maximize(edit self, objective: Score) fails ProblemError {
-  claim succeeds == stays_below(objective, @names.size)
+  claim succeeds == objective.depends_only_below(@names.size)
   claim if fails { identical(self, old self) }
   claim if succeeds {
     identical(self, Problem { ..old self, objective, wants_highest: true })
@@ -102,7 +102,7 @@ fn Problem.set_objective(edit self, objective: Score, wants_highest: Bool) fails
 pub fn Problem.add_rule(edit self, name: Str, demand: Demand, price: Int? = none)
     fails ProblemError {
   spec is_new = not name.is_empty() and every rule in old @rules { rule.name != name }
-  claim succeeds == (is_new and (price else 1) >= 1 and demand.is_counted(@names.size))
+  claim succeeds == (is_new and (price else 1) >= 1 and demand.depends_only_below(@names.size))
   claim if fails { identical(self, old self) }
   claim if succeeds {
     identical(@rules, old @rules + [Rule { name, demand, price }])
@@ -118,9 +118,9 @@ pub fn Problem.add_rule(edit self, name: Str, demand: Demand, price: Int? = none
 }
 
 fn Problem.unknown_switch(self, score: Score) -> Switch? {
-  claim (result is none) == stays_below(score, @names.size)
+  claim (result is none) == score.depends_only_below(@names.size)
 
-  proof counted_by_values(score.polynomial, @names.size)
+  proof below_by_terms_or_values(score.polynomial, @names.size)
   score.switches().first_where(switch => switch >= @names.size)
 }
 

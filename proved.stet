@@ -7,10 +7,10 @@ must terminate
 import ./conditions { Condition }
 import ./fixing { fix_evident }
 import ./pairs { Tables, completed, is_best, reduce }
-import ./penalties { at_least, at_most, costs_at_best, stays_below, strict_weight }
+import ./penalties { at_least, at_most, costs_at_best, strict_weight }
 import ./problems { Prepared, ProblemError, Report }
 import ./scores { NumberingError, Score, Switch, TooLarge, only_members_matter }
-import ./src/numbering { agree_below }
+import ./src/groups { agree_below }
 import ./src/polynomial { same_value }
 import ./src/substitution { overridden, respects }
 
@@ -27,8 +27,8 @@ pub spec fn are_kept(limits: [Limit], on: SpecSet<Switch>) -> Bool {
   every limit in limits { limit.is_kept(on) }
 }
 
-pub spec fn are_counted(limits: [Limit], switch_count: Int) -> Bool {
-  every limit in limits { stays_below(limit.amount, switch_count) }
+pub spec fn all_depend_only_below(limits: [Limit], switch_count: Int) -> Bool {
+  every limit in limits { limit.amount.depends_only_below(switch_count) }
 }
 
 // If the optimizer's answer is the best for the tables, then it's the best for the score.
@@ -58,7 +58,7 @@ pub fn solve(score: Score, switch_count: Size, answer: [Switch]) -> Solved
 pub fn penalty_for(limits: [Limit], edit switch_count: Size) -> Score
     fails TooLarge | NumberingError {
   spec first_slack = old switch_count
-  proved require are_counted(limits, switch_count)
+  proved require all_depend_only_below(limits, switch_count)
   claim if succeeds { charges_for(result, limits, first_slack) }
 
   var total = Score.zero()
@@ -105,7 +105,7 @@ proof fn free_together(
   next_slack: Int,
 ) {
   require first_slack <= next_slack, costs_at_best(earlier, on, first_slack, 0), limit.is_kept(on)
-  require stays_below(limit.amount, first_slack), stays_below(earlier, next_slack)
+  require limit.amount.depends_only_below(first_slack), earlier.depends_only_below(next_slack)
   require every other: SpecSet<Switch> { total.at(other) == earlier.at(other) + later.at(other) }
   require every other: SpecSet<Switch> {
     if limit.is_kept(other) { costs_at_best(later, other, next_slack, 0) }
@@ -130,8 +130,9 @@ pub fn solve_within(
   own_count: Size,
   answer: [Switch],
 ) -> Solved fails TooLarge | NumberingError {
-  proved require stays_below(objective, own_count), are_counted(limits, own_count)
-  proved require stays_below(others, own_count), every on: SpecSet<Switch> { others.at(on) >= 0 }
+  proved require objective.depends_only_below(own_count), all_depend_only_below(limits, own_count)
+  proved require others.depends_only_below(own_count),
+    every on: SpecSet<Switch> { others.at(on) >= 0 }
   claim if succeeds and is_best(result.tables, answer) {
     every on: SpecSet<Switch> {
       if are_kept(limits, on) and others.at(on) == 0 {

@@ -8,8 +8,8 @@ must terminate
 
 import ./conditions { Condition }
 import ./src/flips { flipped }
-import ./src/groups { group_of, is_group }
-import ./src/numbering { agree_below, depends_only_below }
+import ./src/groups { agree_below, group_of, is_group }
+import ./src/numbering
 import ./src/polynomial { Polynomial, constant_and_spread, same_value, share, size_of, spread_of }
 import ./src/substitution { overridden, with_switch }
 import ./src/uniqueness
@@ -71,6 +71,11 @@ pub spec fn Score.distance_to(self, target: Int) -> Int {
 // For claims: the switch never makes a difference to the score.
 pub spec fn Score.ignores(self, switch: Switch) -> Bool {
   every on: SpecSet<Switch> { @at(on) == @at(on.without(switch)) }
+}
+
+// For claims: no switch at or above the count makes a difference to the score.
+pub spec fn Score.depends_only_below(self, count: Int) -> Bool {
+  @polynomial.depends_only_below(count)
 }
 
 // For claims: no score has this value for every setting, so a call is right to refuse it.
@@ -304,7 +309,7 @@ pub fn Score.given(self, fixed: Map<Switch, Bool>) -> Score {
   // The fixed switches are gone, and no later ones have come in.
   claim every switch, _ in fixed { result.ignores(switch) }
   claim every count: Size {
-    if depends_only_below(@polynomial, count) { depends_only_below(result.polynomial, count) }
+    if @depends_only_below(count) { result.depends_only_below(count) }
   }
 
   rest = substitution.given(@polynomial, fixed)
@@ -317,9 +322,7 @@ pub fn Score.given(self, fixed: Map<Switch, Bool>) -> Score {
   prove every count: Size {
     every a: SpecSet<Switch> {
       every b: SpecSet<Switch> {
-        if depends_only_below(@polynomial, count) and agree_below(count, a, b) {
-          rest.at(a) == rest.at(b)
-        }
+        if @depends_only_below(count) and agree_below(count, a, b) { rest.at(a) == rest.at(b) }
       }
     }
   } by {

@@ -6,9 +6,9 @@ import ./pair_counts { Pair, PairCounts, has_pair }
 
 pub type CountedTerms { pub readonly list: List<Term>, counts: PairCounts }
   claim every term in @list { is_group(term.switches) }
-  claim are_counted(@list, @counts)
+  claim counts_match(@list, @counts)
 
-spec fn are_counted(terms: [Term], counts: PairCounts) -> Bool {
+spec fn counts_match(terms: [Term], counts: PairCounts) -> Bool {
   every pair: Pair {
     counts.count(pair) == terms.count(term => has_pair(term.switches, pair))
       and (every at, term in terms { counts.lists(pair, at) or not has_pair(term.switches, pair) })
@@ -22,7 +22,7 @@ pub fn CountedTerms.new(take list: List<Term>) -> CountedTerms {
 
   var counts = PairCounts()
   for at, term in list {
-    invariant are_counted(list[..at], counts)
+    invariant counts_match(list[..at], counts)
 
     counts.add(term.switches, at)
   }

@@ -8,6 +8,10 @@ pub spec fn is_all_on(switches: [Switch], on: SpecSet<Switch>) -> Bool {
   every switch in switches { on.has(switch) }
 }
 
+pub spec fn agree_below(count: Int, a: SpecSet<Switch>, b: SpecSet<Switch>) -> Bool {
+  every switch: Switch { switch >= count or a.has(switch) == b.has(switch) }
+}
+
 pub spec fn is_group(switches: [Switch]) -> Bool {
   every j in 0..switches.size {
     every i in 0..j { switches[i] < switches[j] }

@@ -19,30 +19,12 @@ pub NumberingError is Shown {
   }
 }
 
-pub spec fn agree_below(count: Int, a: SpecSet<Switch>, b: SpecSet<Switch>) -> Bool {
-  every switch: Switch { switch >= count or a.has(switch) == b.has(switch) }
-}
-
-pub spec fn is_counted(polynomial: Polynomial, count: Int) -> Bool {
-  every group, _ in polynomial.weights {
-    every switch in group { switch < count }
-  }
-}
-
-pub spec fn depends_only_below(polynomial: Polynomial, count: Int) -> Bool {
-  every a: SpecSet<Switch> {
-    every b: SpecSet<Switch> {
-      if agree_below(count, a, b) { polynomial.at(a) == polynomial.at(b) }
-    }
-  }
-}
-
 // Fails if a new switch could get the number of one that's in the polynomial.
 pub fn check_count(polynomial: Polynomial, count: Size) fails NumberingError {
-  claim succeeds == is_counted(polynomial, count)
-  claim succeeds == depends_only_below(polynomial, count)
+  claim succeeds == polynomial.terms_are_below(count)
+  claim succeeds == polynomial.depends_only_below(count)
 
-  proof counted_by_values(polynomial, count)
+  proof below_by_terms_or_values(polynomial, count)
   for group, _ in polynomial.weights {
     if group.last() is some(highest) and highest >= count { fail :uncounted(highest) }
   }
@@ -57,10 +39,10 @@ pub fn new_switch(edit count: Size) -> Switch fails NumberingError {
   switch
 }
 
-pub proof fn counted_by_values(polynomial: Polynomial, count: Int) {
-  claim is_counted(polynomial, count) == depends_only_below(polynomial, count)
+pub proof fn below_by_terms_or_values(polynomial: Polynomial, count: Int) {
+  claim polynomial.terms_are_below(count) == polynomial.depends_only_below(count)
 
-  if depends_only_below(polynomial, count) {
+  if polynomial.depends_only_below(count) {
     prove every group, _ in polynomial.weights {
       every switch in group { switch < count }
     } by {

@@ -1,7 +1,7 @@
 // The terms of a score. Weights have 128 bits here, so that a calculation can pass through numbers
 // that a finished score couldn't hold.
 
-import ./groups { Switch, is_all_on, is_group, union }
+import ./groups { Switch, agree_below, is_all_on, is_group, union }
 
 // The magnitude is the sum of the weights' sizes, which no value can exceed.
 pub type Polynomial { pub readonly weights: Map<List<Switch>, i128>, pub readonly magnitude: i128 }
@@ -25,6 +25,22 @@ pub spec fn Polynomial.at(self, on: SpecSet<Switch>) -> Int { value_of(@weights.
 
 pub spec fn Polynomial.has(self, switch: Switch) -> Bool {
   any group, _ in @weights { group.has(switch) }
+}
+
+// That the switches are all below a count can be said by the terms or by the values.
+// `below_by_terms_or_values` proves that the two agree.
+pub spec fn Polynomial.terms_are_below(self, count: Int) -> Bool {
+  every group, _ in @weights {
+    every switch in group { switch < count }
+  }
+}
+
+pub spec fn Polynomial.depends_only_below(self, count: Int) -> Bool {
+  every a: SpecSet<Switch> {
+    every b: SpecSet<Switch> {
+      if agree_below(count, a, b) { @at(a) == @at(b) }
+    }
+  }
 }
 
 pub spec fn size_of(weight: Int) -> Int { max(weight, -weight) }

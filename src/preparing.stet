@@ -1,10 +1,10 @@
 // Turns a named problem into one score to minimize, and packs that.
 
 import ../pairs { is_best }
-import ../penalties { costs_at_best, stays_below, strict_weight }
+import ../penalties { costs_at_best, strict_weight }
 import ../problems { Problem, ProblemError }
 import ../scores { NumberingError, Score, Switch, TooLarge }
-import ./numbering { agree_below }
+import ./groups { agree_below }
 import ./packing { Packed, pack }
 import ./rules { Rule, all_allow, charges_at }
 import ./substitution { respects }
@@ -84,7 +84,7 @@ fn whole_score(problem: Problem) -> Score fails TooLarge | NumberingError {
   spec objective = total
   for at, rule in problem.rules {
     invariant switch_count >= own_count
-    invariant stays_below(total, switch_count) and stays_below(strict, switch_count)
+    invariant total.depends_only_below(switch_count) and strict.depends_only_below(switch_count)
     invariant ignores_idle(total, problem) and ignores_idle(strict, problem)
     invariant every on: SpecSet<Switch> {
       total.at(on) >= objective.at(on) + charges_at(problem.rules[..at], on) and strict.at(on) >= 0
@@ -106,7 +106,7 @@ fn whole_score(problem: Problem) -> Score fails TooLarge | NumberingError {
       }
     }
 
-    prove rule.demand.is_counted(own_count)
+    prove rule.demand.depends_only_below(own_count)
     spec (earlier_total, earlier_strict, next_slack) = (total, strict, switch_count)
     penalty = rule.penalty(edit switch_count)
     if rule.price is none { strict.add(penalty) } else { total.add(penalty) }
@@ -197,7 +197,7 @@ fn first_too_large(problem: Problem, spread: Int) -> Text? {
 // A strict rule's weight is 1 more than the spread that it has to outweigh. That may not be an Int,
 // so the penalty is scaled by the spread and then added once more.
 fn fits_alone(rule: Rule, spread: Int, own_count: Size) -> Bool {
-  proved require rule.demand.is_counted(own_count)
+  proved require rule.demand.depends_only_below(own_count)
 
   var switch_count = own_count
   penalty = rule.penalty(edit switch_count) catch _ { return false }

@@ -4,7 +4,7 @@
 import ../scores { NumberingError, Score, Term, TooLarge }
 import ./counted_terms { CountedTerms }
 import ./groups { Switch, is_group }
-import ./numbering { is_counted, new_switch, number_limit }
+import ./numbering { new_switch, number_limit }
 import ./polynomial { Polynomial, share, size_of }
 
 // A helper is right when it's on exactly if both of its switches are. A wrong one costs at least
@@ -31,7 +31,7 @@ pub spec fn rises_unless(are_helpers_right: Bool, before: Int, after: Int) -> Bo
 
 // No term has more than two switches, and they're all below the count.
 pub spec fn is_in_pairs(polynomial: Polynomial, count: Int) -> Bool {
-  is_counted(polynomial, count) and every group, _ in polynomial.weights { group.size <= 2 }
+  polynomial.terms_are_below(count) and every group, _ in polynomial.weights { group.size <= 2 }
 }
 
 // How many switches the terms have beyond two each. Every helper takes at least one of those away.
@@ -51,7 +51,7 @@ pub spec fn has_room(score: Score, terms: [Term], switch_count: Int) -> Bool {
 
 pub fn reduce(score: Score, switch_count: Size) -> (Score, List<Helper>)
     fails TooLarge | NumberingError {
-  proved require is_counted(score.polynomial, switch_count)
+  proved require score.polynomial.terms_are_below(switch_count)
   claim if succeeds { are_numbered(result.1, switch_count) }
   claim if succeeds {
     switch_count + result.1.size <= number_limit
@@ -74,7 +74,7 @@ pub fn reduce(score: Score, switch_count: Size) -> (Score, List<Helper>)
   while terms.next_pair() is some(((first, second), positions)) {
     // The terms' excess runs out long before the numbers do, but `stet add` can't see that.
     decreases number_limit - new_count
-    invariant are_below(terms.list, new_count) and is_in_pairs(reduced, new_count)
+    invariant terms_are_below(terms.list, new_count) and is_in_pairs(reduced, new_count)
     invariant reduced.magnitude <= helpers.size * 8 * Int.max_value()
     invariant reduced.magnitude + 8 * most_penalties(terms.list) <= 8 * most_penalties(original)
     invariant helpers.size + excess(terms.list) <= excess(original)
@@ -114,11 +114,11 @@ fn replace_pair(
   second: Switch,
   helper: Switch,
 ) -> i128 {
-  proved require first < second, are_below(terms.list, helper)
+  proved require first < second, terms_are_below(terms.list, helper)
   proved require every at in positions { at < terms.list.size }
   proved require any at in positions { is_long_with(terms.list[at].switches, first, second) }
   claim 0 <= result <= positions.size * (1 << 63)
-  claim are_below(terms.list, helper + 1) and excess(terms.list) < excess(old terms.list)
+  claim terms_are_below(terms.list, helper + 1) and excess(terms.list) < excess(old terms.list)
   claim result + 1 <= most_penalties(old terms.list) - most_penalties(terms.list)
   claim sizes(terms.list) == sizes(old terms.list)
   claim every on: SpecSet<Switch> {
@@ -136,7 +136,7 @@ fn replace_pair(
     invariant positive + negative + excess(old terms.list) - excess(terms.list)
       <= most_penalties(old terms.list) - most_penalties(terms.list)
 
-    invariant terms.list.size == old terms.list.size and are_below(terms.list, helper + 1)
+    invariant terms.list.size == old terms.list.size and terms_are_below(terms.list, helper + 1)
     invariant every term in terms.list {
       not (term.switches.has(first) and term.switches.has(helper))
     }
@@ -228,7 +228,7 @@ fn add_terms(edit reduced: Polynomial, terms: [Term]) {
   }
 }
 
-spec fn are_below(terms: [Term], count: Int) -> Bool {
+spec fn terms_are_below(terms: [Term], count: Int) -> Bool {
   every term in terms {
     every switch in term.switches { switch < count }
   }

@@ -2,8 +2,7 @@
 // never from their penalties, so slack and helpers can't mislead it.
 
 import ../problems { Problem, ProblemError }
-import ./groups { Switch }
-import ./numbering { agree_below }
+import ./groups { Switch, agree_below }
 import ./rules { Rule, all_allow, charges_at, judged_alike }
 
 pub data Report {

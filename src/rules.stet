@@ -1,10 +1,9 @@
 // The rules of a named problem: how far a setting is from keeping one, and its penalty.
 
 import ../conditions { Condition }
-import ../penalties { adds_only_slack, at_least, at_most, costs_at_best, equal_to, square }
-import ../penalties { stays_below, unless }
+import ../penalties { adds_only_slack, at_least, at_most, costs_at_best, equal_to, square, unless }
 import ../scores { NumberingError, Score, Switch, TooLarge }
-import ./numbering { agree_below }
+import ./groups { agree_below }
 import ./polynomial { size_of }
 import ./substitution { overridden }
 import ./units { in_coarsest_units }
@@ -32,12 +31,11 @@ pub spec fn Demand.miss_at(self, on: SpecSet<Switch>) -> Int {
   }
 }
 
-// The demand only depends on the switches below the count.
-pub spec fn Demand.is_counted(self, switch_count: Int) -> Bool {
+pub spec fn Demand.depends_only_below(self, switch_count: Int) -> Bool {
   match self {
-    :holds(condition) => stays_below(condition.score, switch_count)
+    :holds(condition) => condition.score.depends_only_below(switch_count)
     :at_most(amount, _) | :at_least(amount, _) | :exactly(amount, _) => {
-      stays_below(amount, switch_count)
+      amount.depends_only_below(switch_count)
     }
   }
 }
@@ -63,8 +61,8 @@ pub spec fn all_allow(rules: [Rule], on: SpecSet<Switch>) -> Bool {
   every rule in rules { rule.allows(on) }
 }
 
-pub spec fn are_counted(rules: [Rule], switch_count: Int) -> Bool {
-  every rule in rules { rule.demand.is_counted(switch_count) }
+pub spec fn all_depend_only_below(rules: [Rule], switch_count: Int) -> Bool {
+  every rule in rules { rule.demand.depends_only_below(switch_count) }
 }
 
 // A condition's amount is 1 when it holds, and otherwise 0.
@@ -93,7 +91,7 @@ pub fn Demand.given(self, pins: Map<Switch, Bool>) -> Demand {
   claim every on: SpecSet<Switch> { result.miss_at(on) == @miss_at(overridden(on, pins)) }
   claim every switch, _ in pins { result.amount().ignores(switch) }
   claim every count: Size {
-    if @is_counted(count) { result.is_counted(count) }
+    if @depends_only_below(count) { result.depends_only_below(count) }
   }
 
   match self {
@@ -107,9 +105,9 @@ pub fn Demand.given(self, pins: Map<Switch, Bool>) -> Demand {
 // With its slack set best, a priced rule's penalty is its charge. A strict rule's is 0 if it's kept
 // and otherwise at least 1, and has yet to be multiplied by the strict weight.
 pub fn Rule.penalty(self, edit switch_count: Size) -> Score fails TooLarge | NumberingError {
-  proved require @demand.is_counted(switch_count)
+  proved require @demand.depends_only_below(switch_count)
   claim if succeeds {
-    switch_count >= old switch_count and stays_below(result, switch_count)
+    switch_count >= old switch_count and result.depends_only_below(switch_count)
   }
 
   claim if succeeds { @is_enforced_by(result, old switch_count) }
@@ -133,9 +131,9 @@ pub spec fn Rule.is_enforced_by(self, penalty: Score, first_slack: Int) -> Bool 
 }
 
 fn Demand.penalty(self, edit switch_count: Size) -> Score fails TooLarge | NumberingError {
-  proved require @is_counted(switch_count)
+  proved require @depends_only_below(switch_count)
   claim if succeeds {
-    switch_count >= old switch_count and stays_below(result, switch_count)
+    switch_count >= old switch_count and result.depends_only_below(switch_count)
   }
 
   claim if succeeds {
@@ -163,7 +161,7 @@ fn Demand.coarsened(self) -> Demand? {
 
   claim if result is some(coarse) {
     every count: Size {
-      if @is_counted(count) { coarse.is_counted(count) }
+      if @depends_only_below(count) { coarse.depends_only_below(count) }
     }
   }
 
@@ -198,7 +196,7 @@ fn Demand.coarsened(self) -> Demand? {
 
 // Slack and helpers make no difference to the rules.
 pub proof fn judged_alike(rules: [Rule], count: Int, a: SpecSet<Switch>, b: SpecSet<Switch>) {
-  require are_counted(rules, count), agree_below(count, a, b)
+  require all_depend_only_below(rules, count), agree_below(count, a, b)
   claim every rule in rules { rule.demand.miss_at(a) == rule.demand.miss_at(b) }
   claim charges_at(rules, a) == charges_at(rules, b) and all_allow(rules, a) == all_allow(rules, b)
 }

@@ -1,7 +1,7 @@
 // Slack switches, whose weights can add up to any whole number from 0 to some total.
 
-import ./groups { Switch }
-import ./numbering { NumberingError, agree_below, new_switch, number_limit }
+import ./groups { Switch, agree_below }
+import ./numbering { NumberingError, new_switch, number_limit }
 import ./substitution { with_switch }
 
 pub data Step { switch: Switch, weight: Int }
