@@ -10,7 +10,7 @@ import ./scores { NumberingError, Score, Switch, TooLarge }
 import ./src/groups { agree_below, group_of, is_group }
 import ./src/numbering { check_count, number_limit }
 import ./src/polynomial { share, size_of }
-import ./src/reducer { are_numbered, are_right, has_room, is_in_pairs, rises_unless }
+import ./src/reducer { are_numbered, are_right, fits_unshared, is_in_pairs, rises_unless }
 import ./src/substitution { with_switch }
 
 // A new switch that stands for "both `first` and `second` are on", which may be earlier helpers.
@@ -66,7 +66,7 @@ pub fn reduce(score: Score, switch_count: Size) -> Reduction fails TooLarge | Nu
 
   // It has to succeed if the count is right, and there would be room even with no helper shared.
   claim if score.depends_only_below(switch_count) {
-    succeeds or not has_room(score, score.terms(), switch_count)
+    succeeds or not fits_unshared(score, score.terms(), switch_count)
   } else {
     fails NumberingError
   }

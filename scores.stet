@@ -69,9 +69,7 @@ pub spec fn Score.distance_to(self, target: Int) -> Int {
 }
 
 // For claims: the switch never makes a difference to the score.
-pub spec fn Score.ignores(self, switch: Switch) -> Bool {
-  every on: SpecSet<Switch> { @at(on) == @at(on.without(switch)) }
-}
+pub spec fn Score.ignores(self, switch: Switch) -> Bool { @polynomial.ignores(switch) }
 
 // For claims: no switch at or above the count makes a difference to the score.
 pub spec fn Score.depends_only_below(self, count: Int) -> Bool {
@@ -465,13 +463,9 @@ pub proof fn equal_scores_list_the_same_terms(a: Score, b: Score) {
 pub fn Score.switches(self) -> List<Switch> {
   claim is_group(result)
   claim every switch: Switch { result.has(switch) == @polynomial.has(switch) }
-  claim every switch: Switch {
-    result.has(switch) == any on: SpecSet<Switch> { @at(on) != @at(on.without(switch)) }
-  }
+  claim every switch: Switch { result.has(switch) == not @ignores(switch) }
 
-  prove every switch: Switch {
-    @polynomial.has(switch) == any on: SpecSet<Switch> { @at(on) != @at(on.without(switch)) }
-  } by {
+  prove every switch: Switch { @polynomial.has(switch) == not @ignores(switch) } by {
     uniqueness.switches_in_terms_matter(@polynomial, switch)
   }
 

@@ -2,14 +2,14 @@
 
 import ../scores { Term }
 import ./groups { Switch, is_group }
-import ./pair_counts { Pair, PairCounts, has_pair }
+import ./pair_counts { PairCounts, SwitchPair, has_pair }
 
 pub type CountedTerms { pub readonly list: List<Term>, counts: PairCounts }
   claim every term in @list { is_group(term.switches) }
   claim counts_match(@list, @counts)
 
 spec fn counts_match(terms: [Term], counts: PairCounts) -> Bool {
-  every pair: Pair {
+  every pair: SwitchPair {
     counts.count(pair) == terms.count(term => has_pair(term.switches, pair))
       and (every at, term in terms { counts.lists(pair, at) or not has_pair(term.switches, pair) })
       and every at: Size { at < terms.size or not counts.lists(pair, at) }
@@ -41,7 +41,7 @@ pub fn CountedTerms.set_switches(edit self, at: Size, take switches: List<Switch
 }
 
 // Returns the pair to replace next, and the positions of terms that may have it.
-pub fn CountedTerms.next_pair(edit self) -> (Pair, List<Size>)? {
+pub fn CountedTerms.next_pair(edit self) -> (SwitchPair, List<Size>)? {
   claim @list == old @list
   claim if result is some((pair, positions)) {
     (every at in positions { at < @list.size })

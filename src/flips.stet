@@ -33,7 +33,7 @@ pub fn effect(polynomial: Polynomial, switch: Switch, on: Set<Switch>) -> i128 {
 
 // Adds the effect of flipping each switch to its entry, in one pass over the terms.
 pub fn add_effects(edit effects: Map<Switch, Int>, polynomial: Polynomial, on: Set<Switch>) {
-  proved require has_room(effects, polynomial.magnitude)
+  proved require can_change_by(effects, polynomial.magnitude)
   proved require every switch: Switch { effects.has(switch) or not polynomial.has(switch) }
   spec setting = SpecSet.of(on.keys())
   claim effects.keys() == (old effects).keys()
@@ -43,7 +43,7 @@ pub fn add_effects(edit effects: Map<Switch, Int>, polynomial: Polynomial, on: S
   }
 
   for group, weight in polynomial.weights {
-    invariant has_room(effects, magnitude_of(_rest.entry_list()))
+    invariant can_change_by(effects, magnitude_of(_rest.entry_list()))
     invariant every switch: Switch {
       (effects.get(switch) else 0)
           - ((old effects).get(switch) else 0)
@@ -61,9 +61,9 @@ pub fn add_effects(edit effects: Map<Switch, Int>, polynomial: Polynomial, on: S
 }
 
 // Every effect could change by this much and still be an Int.
-pub spec fn has_room(effects: Map<Switch, Int>, room: Int) -> Bool {
-  room <= Int.max_value() and every switch: Switch {
-    size_of(effects.get(switch) else 0) + room <= Int.max_value()
+pub spec fn can_change_by(effects: Map<Switch, Int>, most: Int) -> Bool {
+  most <= Int.max_value() and every switch: Switch {
+    size_of(effects.get(switch) else 0) + most <= Int.max_value()
   }
 }
 
@@ -75,7 +75,7 @@ spec fn term_change(group: [Switch], weight: Int, switch: Switch, on: Set<Switch
 // A term that counts is lost by flipping any of its switches. One that doesn't is only gained if
 // just one of its switches is off.
 fn add_term_effects(edit effects: Map<Switch, Int>, group: [Switch], weight: Int, on: Set<Switch>) {
-  proved require is_group(group), has_room(effects, size_of(weight))
+  proved require is_group(group), can_change_by(effects, size_of(weight))
   proved require every switch in group { effects.has(switch) }
   claim effects.keys() == (old effects).keys()
   claim every switch: Switch {

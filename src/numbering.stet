@@ -3,7 +3,7 @@
 
 import ./groups { Switch }
 import ./polynomial { Polynomial }
-import ./uniqueness { idle_switch_has_no_term }
+import ./uniqueness { ignored_switch_has_no_term }
 
 // There can be this many switches.
 pub const number_limit = 1 << 56
@@ -46,7 +46,7 @@ pub proof fn below_by_terms_or_values(polynomial: Polynomial, count: Int) {
     prove every group, _ in polynomial.weights {
       every switch in group { switch < count }
     } by {
-      if switch >= count { idle_switch_has_no_term(polynomial, switch, group) }
+      if switch >= count { ignored_switch_has_no_term(polynomial, switch, group) }
     }
   }
 }

@@ -7,17 +7,17 @@ import ./groups { Switch, is_group }
 // others move up as those are replaced.
 const counted_switches = 12
 
-pub type Pair = (Switch, Switch)
+pub type SwitchPair = (Switch, Switch)
 
 // The positions may include terms that no longer have the pair. The count isn't changed by `+= 1`
 // or `-= 1`, which `stet add` reports as unproved guards whatever is proved of them.
 data Tally { count: Size = 0, positions: List<Size> = [] }
 
 pub type PairCounts {
-  tallies: Map<Pair, Tally> = Map(),
+  tallies: Map<SwitchPair, Tally> = Map(),
   // May have a pair's older counts too.
-  ranking: Heap<(Int, Pair)> = Heap(),
-  changed: Set<Pair> = Set(),
+  ranking: Heap<(Int, SwitchPair)> = Heap(),
+  changed: Set<SwitchPair> = Set(),
 }
   claim every _, tally in @tallies { 1 <= tally.count <= tally.positions.size }
   claim every pair, tally in @tallies {
@@ -25,20 +25,20 @@ pub type PairCounts {
   }
 
 // The pair is one of those that are counted for this group.
-pub spec fn has_pair(group: [Switch], pair: Pair) -> Bool {
+pub spec fn has_pair(group: [Switch], pair: SwitchPair) -> Bool {
   group.size > 2 and is_among(group[..min(group.size, counted_switches)], pair)
 }
 
-pub spec fn PairCounts.count(self, pair: Pair) -> Int {
+pub spec fn PairCounts.count(self, pair: SwitchPair) -> Int {
   if @tallies.get(pair) is some(tally) { tally.count } else { 0 }
 }
 
-pub spec fn PairCounts.lists(self, pair: Pair, position: Size) -> Bool {
+pub spec fn PairCounts.lists(self, pair: SwitchPair, position: Size) -> Bool {
   @tallies.get(pair) is some(tally) and tally.positions.has(position)
 }
 
 pub fn PairCounts.new() -> PairCounts {
-  claim every pair: Pair { result.count(pair) == 0 }
+  claim every pair: SwitchPair { result.count(pair) == 0 }
 
   PairCounts {}
 }
@@ -46,13 +46,13 @@ pub fn PairCounts.new() -> PairCounts {
 // Counts the pairs of the term at this position, unless it's short enough already.
 pub fn PairCounts.add(edit self, group: [Switch], position: Size) {
   proved require is_group(group)
-  claim every pair: Pair {
+  claim every pair: SwitchPair {
     @is_raised_from(old self, pair, position, has_pair(group, pair))
   }
 
   pairs = pairs_of(group)
   for done, pair in pairs {
-    invariant every other: Pair {
+    invariant every other: SwitchPair {
       @is_raised_from(old self, other, position, pairs[..done].has(other))
     }
 
@@ -60,8 +60,8 @@ pub fn PairCounts.add(edit self, group: [Switch], position: Size) {
   }
 }
 
-fn PairCounts.raise(edit self, pair: Pair, position: Size) {
-  claim every other: Pair { @is_raised_from(old self, other, position, other == pair) }
+fn PairCounts.raise(edit self, pair: SwitchPair, position: Size) {
+  claim every other: SwitchPair { @is_raised_from(old self, other, position, other == pair) }
 
   edit tally = @tallies.get_or_insert(pair, Tally {})
   tally.count = Size(tally.count + 1)
@@ -72,7 +72,7 @@ fn PairCounts.raise(edit self, pair: Pair, position: Size) {
 pub spec fn PairCounts.is_raised_from(
   self,
   earlier: PairCounts,
-  pair: Pair,
+  pair: SwitchPair,
   position: Size,
   is_raised: Bool,
 ) -> Bool {
@@ -83,20 +83,23 @@ pub spec fn PairCounts.is_raised_from(
 
 // Undoes the `add` of this group.
 pub fn PairCounts.remove(edit self, group: [Switch]) {
-  proved require is_group(group), every pair: Pair { @count(pair) >= Int(has_pair(group, pair)) }
-  claim every pair: Pair { @is_lowered_from(old self, pair, has_pair(group, pair)) }
+  proved require is_group(group),
+    every pair: SwitchPair { @count(pair) >= Int(has_pair(group, pair)) }
+  claim every pair: SwitchPair { @is_lowered_from(old self, pair, has_pair(group, pair)) }
 
   pairs = pairs_of(group)
   for done, pair in pairs {
-    invariant every other: Pair { @is_lowered_from(old self, other, pairs[..done].has(other)) }
+    invariant every other: SwitchPair {
+      @is_lowered_from(old self, other, pairs[..done].has(other))
+    }
 
     @lower(pair)
   }
 }
 
-fn PairCounts.lower(edit self, pair: Pair) {
+fn PairCounts.lower(edit self, pair: SwitchPair) {
   proved require @count(pair) >= 1
-  claim every other: Pair { @is_lowered_from(old self, other, other == pair) }
+  claim every other: SwitchPair { @is_lowered_from(old self, other, other == pair) }
 
   edit tally = @tallies.get(pair) else never
   tally.count = Size(tally.count - 1)
@@ -106,7 +109,7 @@ fn PairCounts.lower(edit self, pair: Pair) {
 pub spec fn PairCounts.is_lowered_from(
   self,
   earlier: PairCounts,
-  pair: Pair,
+  pair: SwitchPair,
   is_lowered: Bool,
 ) -> Bool {
   @count(pair) == earlier.count(pair) - Int(is_lowered) and every at: Size {
@@ -116,12 +119,12 @@ pub spec fn PairCounts.is_lowered_from(
 
 // Returns the pair that's in the most terms, or the lowest of those that tie, with the positions of
 // its terms.
-pub fn PairCounts.next_pair(edit self) -> (Pair, List<Size>)? {
+pub fn PairCounts.next_pair(edit self) -> (SwitchPair, List<Size>)? {
   claim identical(@tallies, old @tallies)
   claim if result is some((pair, positions)) {
     @count(pair) >= 1 and every at: Size { positions.has(at) == @lists(pair, at) }
   } else {
-    every pair: Pair { @count(pair) == 0 }
+    every pair: SwitchPair { @count(pair) == 0 }
   }
 
   changed = replace(edit @changed, Set()).into_list()
@@ -144,23 +147,23 @@ pub fn PairCounts.next_pair(edit self) -> (Pair, List<Size>)? {
   none
 }
 
-fn ranks_higher(a: (Int, Pair), b: (Int, Pair)) -> Bool {
+fn ranks_higher(a: (Int, SwitchPair), b: (Int, SwitchPair)) -> Bool {
   if a.0 == b.0 { a.1 < b.1 } else { a.0 > b.0 }
 }
 
-fn pairs_of(group: [Switch]) -> List<Pair> {
+fn pairs_of(group: [Switch]) -> List<SwitchPair> {
   proved require is_group(group)
-  claim every pair: Pair { result.count_of(pair) == Int(has_pair(group, pair)) }
+  claim every pair: SwitchPair { result.count_of(pair) == Int(has_pair(group, pair)) }
 
-  var pairs = List<Pair>()
+  var pairs = List<SwitchPair>()
   if group.size <= 2 { return pairs }
   counted = group.first_items(counted_switches)
   for at, second in counted {
     // Each pair of the earlier switches has been listed once.
-    invariant every pair: Pair { pairs.count_of(pair) == Int(is_among(counted[..at], pair)) }
+    invariant every pair: SwitchPair { pairs.count_of(pair) == Int(is_among(counted[..at], pair)) }
 
     for done, first in counted[..at] {
-      invariant every pair: Pair {
+      invariant every pair: SwitchPair {
         pairs.count_of(pair) == Int(
           is_among(counted[..at], pair) or (pair.1 == second and counted[..done].has(pair.0))
         )
@@ -173,6 +176,6 @@ fn pairs_of(group: [Switch]) -> List<Pair> {
   pairs
 }
 
-spec fn is_among(switches: [Switch], pair: Pair) -> Bool {
+spec fn is_among(switches: [Switch], pair: SwitchPair) -> Bool {
   pair.0 < pair.1 and switches.has(pair.0) and switches.has(pair.1)
 }

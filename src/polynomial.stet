@@ -27,6 +27,11 @@ pub spec fn Polynomial.has(self, switch: Switch) -> Bool {
   any group, _ in @weights { group.has(switch) }
 }
 
+// The switch never makes a difference to the value.
+pub spec fn Polynomial.ignores(self, switch: Switch) -> Bool {
+  every on: SpecSet<Switch> { @at(on) == @at(on.without(switch)) }
+}
+
 // That the switches are all below a count can be said by the terms or by the values.
 // `below_by_terms_or_values` proves that the two agree.
 pub spec fn Polynomial.terms_are_below(self, count: Int) -> Bool {

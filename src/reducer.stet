@@ -44,7 +44,8 @@ pub spec fn most_penalties(terms: [Term]) -> Int {
   terms.sum(term => (size_of(term.weight) + 1) * max(term.switches.size - 2, 0))
 }
 
-pub spec fn has_room(score: Score, terms: [Term], switch_count: Int) -> Bool {
+// The helpers' numbers and penalties would fit even if no helper were shared.
+pub spec fn fits_unshared(score: Score, terms: [Term], switch_count: Int) -> Bool {
   switch_count + excess(terms) <= number_limit
     and score.magnitude() + 8 * most_penalties(terms) <= Int.max_value()
 }
@@ -64,7 +65,7 @@ pub fn reduce(score: Score, switch_count: Size) -> (Score, List<Helper>)
     }
   }
 
-  claim if has_room(score, score.terms(), switch_count) { succeeds }
+  claim if fits_unshared(score, score.terms(), switch_count) { succeeds }
 
   var terms = CountedTerms(score.terms())
   spec original = terms.list

@@ -47,23 +47,22 @@ proof fn same_weight(a: Polynomial, b: Polynomial, group: List<Switch>) {
 }
 
 pub proof fn switches_in_terms_matter(polynomial: Polynomial, switch: Switch) {
-  spec is_idle = every on: SpecSet<Switch> {
-    polynomial.at(on) == polynomial.at(on.without(switch))
-  }
+  claim polynomial.has(switch) == not polynomial.ignores(switch)
 
-  claim polynomial.has(switch) == not is_idle
-
-  if is_idle {
+  if polynomial.ignores(switch) {
     prove every group, _ in polynomial.weights { not group.has(switch) } by {
-      if group.has(switch) { idle_switch_has_no_term(polynomial, switch, group) }
+      if group.has(switch) { ignored_switch_has_no_term(polynomial, switch, group) }
     }
   }
 }
 
 // A switch that never changes the value isn't in any term.
-pub proof fn idle_switch_has_no_term(polynomial: Polynomial, switch: Switch, group: List<Switch>) {
-  require every on: SpecSet<Switch> { polynomial.at(on) == polynomial.at(on.without(switch)) }
-  require is_group(group), group.has(switch)
+pub proof fn ignored_switch_has_no_term(
+  polynomial: Polynomial,
+  switch: Switch,
+  group: List<Switch>,
+) {
+  require polynomial.ignores(switch), is_group(group), group.has(switch)
   claim not polynomial.weights.has(group)
   decreases group.size
 
@@ -73,7 +72,7 @@ pub proof fn idle_switch_has_no_term(polynomial: Polynomial, switch: Switch, gro
     if share_within(term, group) != 0 { not term.key.has(switch) }
   } by {
     part_is_smaller(term.key, group)
-    if term.key.has(switch) { idle_switch_has_no_term(polynomial, switch, term.key) }
+    if term.key.has(switch) { ignored_switch_has_no_term(polynomial, switch, term.key) }
   }
 
   sum_same(terms, term => share_within(term, group), term => share(term.key, term.value, others))
