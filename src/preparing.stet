@@ -180,28 +180,38 @@ fn to_minimize(problem: Problem) -> Score {
   if problem.wants_highest { problem.objective.negated() } else { problem.objective }
 }
 
-// Returns the first rule that's too large by itself, or else the first that's too large once it
-// outweighs the objective. No rule is blamed for that if the objective is too large already.
+// Returns the first rule that's too large by itself, or else the first strict one that's too large
+// once it outweighs the objective, provided that the objective itself fits.
 fn culprit(problem: Problem) -> Text? {
-  if first_too_large(problem, 0) is some(name) { return name }
+  own_count = problem.names.size
+  if problem.rules.first_where(rule => not fits_alone(rule, own_count)) is some(rule) {
+    return rule.name
+  }
+
   _ = pack(to_minimize(problem)) catch _ { return none }
   bounds = problem.objective.bounds()
-  first_too_large(problem, bounds.high - bounds.low)
+  too_heavy = try problem.rules.first_where(rule => {
+    rule.price is none and not can_outweigh(rule, bounds.high - bounds.low, own_count)
+  })
+
+  too_heavy.name
 }
 
-fn first_too_large(problem: Problem, spread: Int) -> Text? {
-  rule = try problem.rules.first_where(rule => not fits_alone(rule, spread, problem.names.size))
-  rule.name
+fn fits_alone(rule: Rule, own_count: Size) -> Bool {
+  proved require rule.demand.depends_only_below(own_count)
+
+  var switch_count = own_count
+  _ = pack(rule.penalty(edit switch_count)) catch _ { return false }
+  true
 }
 
-// A strict rule's weight is 1 more than the spread that it has to outweigh. That may not be an Int,
-// so the penalty is scaled by the spread and then added once more.
-fn fits_alone(rule: Rule, spread: Int, own_count: Size) -> Bool {
+// Returns whether a strict rule fits at the weight that an objective with this spread calls for,
+// which is 1 more. That may not be an Int, so the penalty is scaled by the spread and added again.
+fn can_outweigh(rule: Rule, spread: Int, own_count: Size) -> Bool {
   proved require rule.demand.depends_only_below(own_count)
 
   var switch_count = own_count
   penalty = rule.penalty(edit switch_count) catch _ { return false }
-  extra = if rule.price is none { spread } else { 0 }
-  _ = pack(penalty.scaled(extra).plus(penalty)) catch _ { return false }
+  _ = pack(penalty.scaled(spread).plus(penalty)) catch _ { return false }
   true
 }
