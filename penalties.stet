@@ -272,7 +272,6 @@ proof fn padding_makes_a_limit(
     costs_at_best(penalty, on, first_slack, square(max(amount.at(on) - limit, 0)))
   } by {
     slack.fills_exactly(on, steps, first_slack, max(limit - amount.at(on), 0))
-    prove slack.slack_at(steps, on) >= 0
   }
 
   claim penalty.depends_only_below(first_slack + steps.size)
@@ -282,8 +281,6 @@ proof fn padding_makes_a_limit(
     every b: SpecSet<Switch> {
       if agree_below(first_slack + steps.size, a, b) { penalty.at(a) == penalty.at(b) }
     }
-  } by {
-    prove slack.slack_at(steps, a) == slack.slack_at(steps, b)
   }
 
   prove every switch: Switch {

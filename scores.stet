@@ -323,8 +323,6 @@ pub fn Score.given(self, fixed: Map<Switch, Bool>) -> Score {
         if @depends_only_below(count) and agree_below(count, a, b) { rest.at(a) == rest.at(b) }
       }
     }
-  } by {
-    prove agree_below(count, overridden(a, fixed), overridden(b, fixed))
   }
 
   Score { polynomial: rest }
