@@ -180,21 +180,31 @@ fn to_minimize(problem: Problem) -> Score {
   if problem.wants_highest { problem.objective.negated() } else { problem.objective }
 }
 
-// Returns the first rule that's too large by itself, or else the first strict one that's too large
-// once it outweighs the objective, provided that the objective itself fits.
+// Returns the name of the rule to blame for a problem that's too large, if there is one.
 fn culprit(problem: Problem) -> Text? {
-  own_count = problem.names.size
-  if problem.rules.first_where(rule => not fits_alone(rule, own_count)) is some(rule) {
-    return rule.name
+  if first_too_large_alone(problem) is some(name) { return name }
+
+  // An objective that's too large already is no rule's fault.
+  _ = pack(to_minimize(problem)) catch _ { return none }
+  first_too_large_beside_objective(problem)
+}
+
+fn first_too_large_alone(problem: Problem) -> Text? {
+  rule = try problem.rules.first_where(rule => not fits_alone(rule, problem.names.size))
+  rule.name
+}
+
+// Only a strict rule grows with the objective, which it has to outweigh.
+fn first_too_large_beside_objective(problem: Problem) -> Text? {
+  bounds = problem.objective.bounds()
+  spread = bounds.high - bounds.low
+  for rule in problem.rules {
+    if rule.price is none and not can_outweigh(rule, spread, problem.names.size) {
+      return rule.name
+    }
   }
 
-  _ = pack(to_minimize(problem)) catch _ { return none }
-  bounds = problem.objective.bounds()
-  too_heavy = try problem.rules.first_where(rule => {
-    rule.price is none and not can_outweigh(rule, bounds.high - bounds.low, own_count)
-  })
-
-  too_heavy.name
+  none
 }
 
 fn fits_alone(rule: Rule, own_count: Size) -> Bool {
